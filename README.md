@@ -1,0 +1,2 @@
+# pagepress
+Compresses pointer-filled memory pages against a tiny dictionary of recent words.

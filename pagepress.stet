@@ -1,0 +1,3 @@
+// Compresses pointer-filled memory pages against a tiny dictionary of recent words.
+
+pub module
