@@ -1,3 +1,78 @@
 // Compresses pointer-filled memory pages against a tiny dictionary of recent words.
+//
+// The format is described in codec/format.stet. It has no checksum, so a flipped bit can give a
+// wrong page.
 
 pub module
+
+import ./codec/format { blank_marker, stored_marker }
+
+pub const page_size = format.page_size
+
+// The size of a page that won't shrink, which is stored as it is after a one-byte marker.
+pub const max_compressed_size = page_size + 1
+
+// Why some bytes aren't exactly one compressed page.
+pub type Damaged = truncated | trailing_bytes | unknown_marker(u8)
+
+pub Damaged is Shown {
+  fn text(self) -> Text {
+    match self {
+      :truncated => "the compressed page is cut short"
+      :trailing_bytes => "there's more data after the compressed page"
+      :unknown_marker(marker) => "a compressed page can't begin with the byte {marker}"
+    }
+  }
+}
+
+// Returns a page's compressed bytes.
+pub fn compress(page: [u8]) -> List<u8> {
+  require page.size == page_size
+
+  var output = [u8(0); max_compressed_size]
+  size = compress_into(page, edit output)
+  copy output[..size]
+}
+
+// Returns the page that `compressed` holds.
+pub fn decompress(compressed: [u8]) -> List<u8> fails Damaged {
+  var page = List.filled(page_size, u8(0))
+  decompress_into(compressed, edit page)
+  page
+}
+
+// Writes a page's compressed bytes at the start of `output`, and returns how many there are. The
+// rest of `output` is left as it was.
+pub fn compress_into(page: [u8], edit output: [u8]) -> Size {
+  require page.size == page_size, output.size >= max_compressed_size
+
+  if page.all(byte => byte == 0) {
+    output[0] = blank_marker
+    return 1
+  }
+
+  output[0] = stored_marker
+  output[1..max_compressed_size].copy_from(page)
+  max_compressed_size
+}
+
+// Overwrites `page` with the page that `compressed` holds. If it fails, `page` is left as it was.
+pub fn decompress_into(compressed: [u8], edit page: [u8]) fails Damaged {
+  require page.size == page_size
+
+  marker = compressed.first() else fail :truncated
+  if marker == blank_marker {
+    check_size(compressed, 1)
+    page.fill(0)
+  } else if marker == stored_marker {
+    check_size(compressed, max_compressed_size)
+    page.copy_from(compressed[1..])
+  } else {
+    fail :unknown_marker(marker)
+  }
+}
+
+fn check_size(compressed: [u8], expected: Size) fails Damaged {
+  if compressed.size < expected { fail :truncated }
+  if compressed.size > expected { fail :trailing_bytes }
+}
