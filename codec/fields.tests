@@ -1,0 +1,42 @@
+import random
+
+// The plain version, which places one bit at a time.
+fn bit_by_bit(numbers: [Int], width: Int) -> List<u8> {
+  var packed = List.filled((numbers.size * width).ceil_div(8), u8(0))
+  for bit in 0..numbers.size * width {
+    packed[bit / 8] |= u8((numbers[bit / width] >> (bit % width)) & 1) << (bit % 8)
+  }
+
+  packed
+}
+
+fn random_numbers(count: Size, width: Int) -> List<Int> {
+  var rng = random.new(count)
+  List.filled_by(count, _ => rng.below(1 << width))
+}
+
+test "nibbles are packed end to end, and come back" {
+  numbers = random_numbers(each(0, 1, 2, 3, 31, 32, 33, 129, 1023, 1024), 4)
+  var nibbles = [u8(0); words_per_page], unpacked = [u8(0); words_per_page]
+  for i, number in numbers { nibbles[i] = u8(number) }
+
+  var packed = List.filled(numbers.size.ceil_div(2), u8(0xff))
+  pack_nibbles(nibbles, edit packed)
+  expect packed == bit_by_bit(numbers, 4)
+
+  unpack_nibbles(packed, edit unpacked)
+  expect unpacked == nibbles
+}
+
+test "10-bit numbers are packed end to end, and come back" {
+  numbers = random_numbers(each(0, 1, 2, 3, 4, 5, 6, 7, 8, 1021, 1022, 1023, 1024), 10)
+  var spread = [u8(0); 2 * words_per_page], unpacked = [u8(0); 2 * words_per_page]
+  for i, number in numbers { spread.store_le16(2 * i, u16(number)) }
+
+  var packed = List.filled((10 * numbers.size).ceil_div(8), u8(0xff))
+  pack_ten_bits(spread, edit packed)
+  expect packed == bit_by_bit(numbers, 10)
+
+  unpack_ten_bits(packed, edit unpacked)
+  expect unpacked == spread
+}
