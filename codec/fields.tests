@@ -1,14 +1,5 @@
 import random
-
-// The plain version, which places one bit at a time.
-fn bit_by_bit(numbers: [Int], width: Int) -> List<u8> {
-  var packed = List.filled((numbers.size * width).ceil_div(8), u8(0))
-  for bit in 0..numbers.size * width {
-    packed[bit / 8] |= u8((numbers[bit / width] >> (bit % width)) & 1) << (bit % 8)
-  }
-
-  packed
-}
+import ../tests/plain
 
 fn random_numbers(count: Size, width: Int) -> List<Int> {
   var rng = random.new(count)
@@ -22,7 +13,7 @@ test "nibbles are packed end to end, and come back" {
 
   var packed = List.filled(numbers.size.ceil_div(2), u8(0xff))
   pack_nibbles(nibbles, edit packed)
-  expect packed == bit_by_bit(numbers, 4)
+  expect packed == plain.section(numbers, 4)
 
   unpack_nibbles(packed, edit unpacked)
   expect unpacked == nibbles
@@ -35,7 +26,7 @@ test "10-bit numbers are packed end to end, and come back" {
 
   var packed = List.filled((10 * numbers.size).ceil_div(8), u8(0xff))
   pack_ten_bits(spread, edit packed)
-  expect packed == bit_by_bit(numbers, 10)
+  expect packed == plain.section(numbers, 10)
 
   unpack_ten_bits(packed, edit unpacked)
   expect unpacked == spread
