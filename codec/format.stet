@@ -53,6 +53,18 @@ pub data Tags {
 pub inline fn Tags.new_words(self, block: Int) -> u64 { @differs[block] & ~@matches[block] }
 pub inline fn Tags.partial_words(self, block: Int) -> u64 { @differs[block] & @matches[block] }
 
+pub inline fn Tags.read(packed: [u8]) -> Tags {
+  require packed.size >= tags_size
+
+  var tags = Tags {}
+  for block in 0..blocks_per_page {
+    tags.matches[block] = packed.load_le64(8 * block)
+    tags.differs[block] = packed.load_le64(plane_size + 8 * block)
+  }
+
+  tags
+}
+
 pub inline fn Tags.write(self, edit packed: [u8]) {
   require packed.size >= tags_size
 

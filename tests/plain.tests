@@ -48,3 +48,45 @@ pub fn pack(page: [u8]) -> List<u8> {
   tags = section(matches, 1) + section(differs, 1)
   tags + section(new_words, 32) + section(positions, 4) + section(low_bits, 10)
 }
+
+// Reads `count` numbers of `width` bits from the start of `rest`, and removes their section.
+fn take_section(edit rest: List<u8>, count: Size, width: Int) -> List<Int>? {
+  size = (count * width).ceil_div(8)
+  if rest.size < size { return none }
+  var numbers = List.filled(count, 0)
+  for bit in 0..count * width {
+    numbers[bit / width] |= ((Int(rest[bit / 8]) >> (bit % 8)) & 1) << (bit % width)
+  }
+
+  rest.remove_range(0, size)
+  numbers
+}
+
+// Returns none unless the bytes are exactly the five sections of a packed page.
+pub fn unpack(packed: [u8]) -> List<u8>? {
+  var rest = copy packed
+  matches = try take_section(edit rest, 1024, 1)
+  differs = try take_section(edit rest, 1024, 1)
+  tags = List.filled_by(1024, i => (matches[i], differs[i]))
+  var new_words = try take_section(edit rest, tags.count(tag => tag == (0, 1)), 32)
+  var positions = try take_section(edit rest, matches.sum(), 4)
+  var low_bits = try take_section(edit rest, tags.count(tag => tag == (1, 1)), 10)
+  if not rest.is_empty() { return none }
+
+  var dictionary = [0; 16], page = List<u8>()
+  for (does_match, does_differ) in tags {
+    var word = 0
+    if does_match == 1 {
+      position = positions.remove(0)
+      word = dictionary[position] ^ if does_differ == 1 { low_bits.remove(0) } else { 0 }
+      dictionary[position] = word
+    } else if does_differ == 1 {
+      word = new_words.remove(0)
+      dictionary[position_of(word)] = word
+    }
+
+    page.put_le32(u32(word))
+  }
+
+  page
+}
