@@ -5,7 +5,9 @@
 
 pub module
 
-import ./codec/format { blank_marker, stored_marker }
+import ./codec/format { blank_marker, packed_marker, stored_marker }
+import ./codec/packer
+import ./codec/unpacker
 
 pub const page_size = format.page_size
 
@@ -51,6 +53,12 @@ pub fn compress_into(page: [u8], edit output: [u8]) -> Size {
     return 1
   }
 
+  // This leaves room only for a result that, with its marker, is smaller than the page.
+  if packer.pack(page, edit output[1..page_size - 1]) is some(size) {
+    output[0] = packed_marker
+    return 1 + size
+  }
+
   output[0] = stored_marker
   output[1..max_compressed_size].copy_from(page)
   max_compressed_size
@@ -67,6 +75,10 @@ pub fn decompress_into(compressed: [u8], edit page: [u8]) fails Damaged {
   } else if marker == stored_marker {
     check_size(compressed, max_compressed_size)
     page.copy_from(compressed[1..])
+  } else if marker == packed_marker {
+    packed = compressed[1..]
+    check_size(packed, unpacker.packed_size(packed) else fail :truncated)
+    unpacker.unpack(packed, edit page)
   } else {
     fail :unknown_marker(marker)
   }

@@ -1,14 +1,58 @@
-import random
+import sim
+import ./tests/pages { blank_page, mixed_page, noise_page, page_of }
+import ./tests/plain
 
-fn noise_page(seed: Int) -> List<u8> {
-  var rng = random.new(seed)
-  rng.bytes(page_size)
+// One page for each marker. The packed one has every tag.
+fn page_of_each_kind() -> List<List<u8>> {
+  [blank_page(), noise_page(1), page_of([0x400, 0, 0x400, 0x7ff, 5])]
 }
 
-fn blank_page() -> List<u8> { List.filled(page_size, u8(0)) }
+// A page of new words and then zeros. Its packed size, with the marker, is 257 and 4 for each word.
+fn new_words(count: Size) -> List<u32> { List.filled_by(count, i => u32((i + 1) * 1024)) }
 
-// One page for each marker.
-fn page_of_each_kind() -> List<List<u8>> { [blank_page(), noise_page(1)] }
+test "every page comes back" (seed: Int) {
+  page = mixed_page(seed)
+  expect decompress(compress(page)) == page
+}
+
+test "a page with one word that isn't zero comes back" {
+  var page = blank_page()
+  page.store_le32(4 * each(0, 1, 63, 64, 1023), each(u32(1), 1023, 1024, 1 << 31, u32.max_value()))
+  expect decompress(compress(page)) == page
+}
+
+test "a page's bytes don't depend on the pages before it" (first: Int, second: Int) {
+  alone = compress(mixed_page(second))
+  other = compress(mixed_page(first))
+  expect compress(mixed_page(second)) == alone
+  expect decompress(other) == mixed_page(first) and decompress(alone) == mixed_page(second)
+}
+
+test "a page is packed only if that makes it smaller" {
+  // These take 4,093 bytes, and each two exact matches take one more.
+  words = new_words(959)
+  last = words[958]
+  smaller = page_of(words + List.filled(4, last))
+  expect compress(smaller) == [u8(2)] + plain.pack(smaller) and compress(smaller).size == 4095
+  expect decompress(compress(smaller)) == smaller
+
+  no_smaller = page_of(words + List.filled(5, last))
+  expect compress(no_smaller) == [u8(1)] + no_smaller
+}
+
+test "a packed page that's larger than it need be is still read" {
+  page = page_of(new_words(1024))
+  expect decompress([u8(2)] + plain.pack(page)) == page
+}
+
+test "with a damaged tag, a page is read or refused as the plain version does it" (seed: Int) {
+  var packed = plain.pack(mixed_page(seed))
+  packed[Sim.below(256)] ^= u8(1) << Sim.below(8)
+  match plain.unpack(packed) {
+    some(page) => expect decompress([u8(2)] + packed) == page
+    none => expect decompress([u8(2)] + packed) fails :truncated | :trailing_bytes
+  }
+}
 
 test "a blank page takes one byte" {
   expect compress(blank_page()) == [0]
@@ -40,7 +84,7 @@ test "input with anything after the page is refused" (extra: u8) {
 }
 
 test "an unknown marker is refused" {
-  for marker in 2..=255 {
+  for marker in 3..=255 {
     expect decompress([u8(marker)]) fails :unknown_marker(found) and found == marker
   }
 }

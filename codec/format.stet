@@ -2,6 +2,7 @@
 //
 //   0  blank   nothing. Every byte of the page is zero
 //   1  stored  the page's 4,096 bytes, as they are
+//   2  packed  the sections below. It's only written if the result is smaller than the page
 //
 // To be packed, a page is read as 1,024 little-endian words of 32 bits. A dictionary of 16 words
 // starts each page as all zeros. Each word but zero is compared with the entry at the position that
@@ -31,6 +32,7 @@ pub const low_bit_count = 10
 
 pub const blank_marker: u8 = 0
 pub const stored_marker: u8 = 1
+pub const packed_marker: u8 = 2
 
 // A block is as many words as a u64 has bits, so that its tags are two masks.
 pub const words_per_block = 64
