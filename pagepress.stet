@@ -14,6 +14,8 @@ pub const page_size = format.page_size
 // The size of a page that won't shrink, which is stored as it is after a one-byte marker.
 pub const max_compressed_size = page_size + 1
 
+const all_zeros = [u8(0); page_size]
+
 // Why some bytes aren't exactly one compressed page.
 pub type Damaged = truncated | trailing_bytes | unknown_marker(u8)
 
@@ -48,7 +50,8 @@ pub fn decompress(compressed: [u8]) -> List<u8> fails Damaged {
 pub fn compress_into(page: [u8], edit output: [u8]) -> Size {
   require page.size == page_size, output.size >= max_compressed_size
 
-  if page.all(byte => byte == 0) {
+  // Comparing two slices takes many bytes at a step, and `all` would take one.
+  if page == all_zeros {
     output[0] = blank_marker
     return 1
   }
