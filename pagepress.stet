@@ -32,6 +32,8 @@ pub Damaged is Shown {
 // Returns a page's compressed bytes.
 pub fn compress(page: [u8]) -> List<u8> {
   require page.size == page_size
+  claim result.size < page_size or result == [stored_marker] + page
+  tested claim decompress(result) == page
 
   var output = [u8(0); max_compressed_size]
   size = compress_into(page, edit output)
@@ -40,6 +42,9 @@ pub fn compress(page: [u8]) -> List<u8> {
 
 // Returns the page that `compressed` holds.
 pub fn decompress(compressed: [u8]) -> List<u8> fails Damaged {
+  claim succeeds == is_one_page(compressed)
+  claim if succeeds { result.size == page_size }
+
   var page = List.filled(page_size, u8(0))
   decompress_into(compressed, edit page)
   page
@@ -49,6 +54,12 @@ pub fn decompress(compressed: [u8]) -> List<u8> fails Damaged {
 // rest of `output` is left as it was.
 pub fn compress_into(page: [u8], edit output: [u8]) -> Size {
   require page.size == page_size, output.size >= max_compressed_size
+
+  // The page shrinks, or else it's stored as it is after one byte.
+  claim 1 <= result < page_size
+    or (result == page_size + 1 and output[..result] == [stored_marker] + page)
+  claim output[result..] == (old output)[result..]
+  claim never allocates
 
   // Comparing two slices takes many bytes at a step, and `all` would take one.
   if page == all_zeros {
@@ -70,6 +81,11 @@ pub fn compress_into(page: [u8], edit output: [u8]) -> Size {
 // Overwrites `page` with the page that `compressed` holds. If it fails, `page` is left as it was.
 pub fn decompress_into(compressed: [u8], edit page: [u8]) fails Damaged {
   require page.size == page_size
+  claim succeeds == is_one_page(compressed)
+  claim if fails { page == old page }
+  claim if succeeds and compressed[0] == stored_marker { page == compressed[1..] }
+  claim never allocates
+  claim terminates
 
   marker = compressed.first() else fail :truncated
   if marker == blank_marker {
@@ -84,6 +100,16 @@ pub fn decompress_into(compressed: [u8], edit page: [u8]) fails Damaged {
     unpacker.unpack(packed, edit page)
   } else {
     fail :unknown_marker(marker)
+  }
+}
+
+// Whether the bytes are a known marker, and then exactly as many bytes as it calls for.
+spec fn is_one_page(bytes: [u8]) -> Bool {
+  match bytes.first() {
+    some(0) => bytes.size == 1
+    some(1) => bytes.size == 4097
+    some(2) => unpacker.packed_size(bytes[1..]) == bytes.size - 1
+    else => false
   }
 }
 
