@@ -44,6 +44,8 @@ pub fn compress(page: [u8]) -> List<u8> {
 pub fn decompress(compressed: [u8]) -> List<u8> fails Damaged {
   claim succeeds == is_one_page(compressed)
   claim if succeeds { result.size == page_size }
+  claim if succeeds and compressed[0] == stored_marker { result == compressed[1..] }
+  claim terminates
 
   var page = List.filled(page_size, u8(0))
   decompress_into(compressed, edit page)
