@@ -10,3 +10,8 @@
 4. Input that's cut short, too long or of an unknown kind is refused, and leaves my page as it was. No input crashes the program.
 5. Compressing and restoring use only fixed scratch memory, and write nothing outside the page or the compressed bytes.
 6. Heaps of zeros, small integers and nearby pointers take about half the space, and a few hundred megabytes take no more than seconds.
+
+## Other rules
+- Words are read as little-endian on every machine.
+- A packed page that this package would never write is still restored if its size is right. Its padding bits are ignored, a dictionary entry that was never filled is zero, and it may be larger than 4,097 bytes.
+- In the demo, each compressed page also takes two bytes of the organiser's memory for its size, and the count stops at the first application that doesn't fit.
