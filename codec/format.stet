@@ -39,57 +39,64 @@ pub const words_per_block = 64
 pub const block_size = 4 * words_per_block
 pub const blocks_per_page = words_per_page / words_per_block
 
-const plane_size = words_per_page / 8
+pub const plane_size = words_per_page / 8
 pub const tags_size = 2 * plane_size
 
 // Multiplies by 2^32 over the golden ratio and keeps the top four bits, which sends neighboring
 // kilobytes of a heap to different positions.
 pub inline fn position_of(word: u32) -> u8 { u8(((word >> low_bit_count) *% 0x9e37_79b1) >> 28) }
 
-pub data Tags {
-  matches: [u64; blocks_per_page] = [0; blocks_per_page],
-  differs: [u64; blocks_per_page] = [0; blocks_per_page],
+// A plane has one bit for each word of a page.
+pub type Plane = [u8; plane_size]
+
+pub const blank_plane: Plane = [0; plane_size]
+
+// Makes a plane eight bytes at a time. `bits_at` is given the offset of each eight.
+pub inline fn plane_of(bits_at: fn(Int) -> u64) -> Plane {
+  var plane = blank_plane
+  for block in 0..blocks_per_page { plane.store_le64(8 * block, bits_at(8 * block)) }
+  plane
 }
 
-// These return a mask of the words in a block that have a given tag.
-pub inline fn Tags.new_words(self, block: Int) -> u64 { @differs[block] & ~@matches[block] }
-pub inline fn Tags.partial_words(self, block: Int) -> u64 { @differs[block] & @matches[block] }
+inline fn count_ones(plane: Plane) -> Size {
+  var count = 0
+  for block in 0..blocks_per_page { count += plane.load_le64(8 * block).count_ones() }
+  count
+}
+
+pub data Tags { matches: Plane, differs: Plane }
+
+pub inline fn Tags.new_words(self) -> Plane {
+  plane_of(at => @differs.load_le64(at) & ~@matches.load_le64(at))
+}
+
+pub inline fn Tags.partial_words(self) -> Plane {
+  plane_of(at => @differs.load_le64(at) & @matches.load_le64(at))
+}
 
 pub inline fn Tags.read(packed: [u8]) -> Tags {
   require packed.size >= tags_size
 
-  var tags = Tags {}
-  for block in 0..blocks_per_page {
-    tags.matches[block] = packed.load_le64(8 * block)
-    tags.differs[block] = packed.load_le64(plane_size + 8 * block)
+  Tags {
+    matches: plane_of(at => packed.load_le64(at)),
+    differs: plane_of(at => packed.load_le64(plane_size + at)),
   }
-
-  tags
 }
 
 pub inline fn Tags.write(self, edit packed: [u8]) {
   require packed.size >= tags_size
 
-  for block in 0..blocks_per_page {
-    packed.store_le64(8 * block, @matches[block])
-    packed.store_le64(plane_size + 8 * block, @differs[block])
-  }
+  packed[..plane_size].copy_from(@matches)
+  packed[plane_size..tags_size].copy_from(@differs)
 }
 
 // Where the last two sections of a packed page start, and its whole size, leaving out the marker.
 pub data Layout { positions_start: Size, low_bits_start: Size, size: Size }
 
 pub inline fn Tags.layout(self) -> Layout {
-  var new_count = 0, match_count = 0, partial_count = 0
-  for block in 0..blocks_per_page {
-    new_count += @new_words(block).count_ones()
-    match_count += @matches[block].count_ones()
-    partial_count += @partial_words(block).count_ones()
-  }
-
-  positions_start = tags_size + 4 * new_count
-  low_bits_start = positions_start + match_count.ceil_div(2)
-  size = low_bits_start + (low_bit_count * partial_count).ceil_div(8)
+  positions_start = tags_size + 4 * count_ones(@new_words())
+  low_bits_start = positions_start + (count_ones(@matches) + 1) / 2
+  size = low_bits_start + (low_bit_count * count_ones(@partial_words()) + 7) / 8
   Layout { positions_start, low_bits_start, size }
 }
 

@@ -1,110 +1,99 @@
-// Packs a page in two passes. The first tags every word without branching on it, which gives the
-// packed size. If that's small enough, the second visits just the words that each section needs.
+// Packs a page in passes, none of which branches on a word. The first finds the positions, and the
+// second the tags, which give the packed size. If that's small enough, the rest write the sections.
 
 import masks
 import ./fields
 import ./format {
-  Tags, block_size, blocks_per_page, dictionary_size, each_set_bit, low_bit_count, page_size,
-  position_of, tags_size, words_per_block, words_per_page,
+  Plane, Tags, blank_plane, dictionary_size, low_bit_count, page_size, plane_of, plane_size,
+  position_of, words_per_page,
 }
-
-// What the first pass learns about each word.
-type Comparisons {
-  positions: [u8; words_per_page] = [0; words_per_page],
-  entries: [u32; words_per_page] = [0; words_per_page],  // What the word found at its position.
-}
-
-// Zero words go to a spare entry that only ever holds zero, so they need no branch.
-const zero_position: u8 = dictionary_size
+import ./links { Positions, pairs_per_page }
+import ./rows { load_row, pick_from_two, row_of, row_size, words_per_row }
+import ./squeeze { Shorts, no_shorts, squeeze_shorts, squeeze_words }
 
 // Writes the packed page at the start of `output`, and returns its size. If there's no room for it,
 // this writes nothing and returns none.
 pub simd fn pack(page: [u8], edit output: [u8]) -> Size? {
   require page.size == page_size
 
-  var comparisons = Comparisons {}
-  look_up_words(page, edit comparisons)
-  tags = tag_words(page, comparisons)
+  var positions = Positions {}, matches = no_shorts
+  find_positions(page, edit positions)
+  tags = tag_words(page, positions, edit matches, output)
   layout = tags.layout()
   if layout.size > output.size { return none }
 
+  // The new words spill into the tags' place, so they go first.
+  squeeze_words(page, tags.new_words(), edit output[..layout.positions_start])
   tags.write(edit output)
-  write_new_words(page, tags, edit output[tags_size..layout.positions_start])
-  write_positions(comparisons, tags, edit output[layout.positions_start..layout.low_bits_start])
-  write_low_bits(page, comparisons, tags, edit output[layout.low_bits_start..layout.size])
+
+  match_count = squeeze_shorts(edit matches, tags.matches, plane_size)
+  fields.pack_nibbles(matches, edit output[layout.positions_start..layout.low_bits_start])
+
+  _ = squeeze_shorts(edit matches, partial_matches(matches, match_count), (match_count + 7) / 8)
+  fields.pack_ten_bits(edit matches, edit output[layout.low_bits_start..layout.size])
   layout.size
 }
 
-inline fn look_up_words(page: [u8], edit comparisons: Comparisons) {
+inline fn find_positions(page: [u8], edit positions: Positions) {
   require page.size == page_size
 
-  for i in 0..words_per_page {
-    word = page.load_le32(4 * i)
-    comparisons.positions[i] = if word == 0 { zero_position } else { position_of(word) }
+  for row in 0..words_per_page / words_per_row {
+    words = load_row(page, row_size * row)
+    for k in 0..words_per_row {
+      positions.bytes[words_per_row * row + k] = position_of(words[k])
+    }
+
+    positions.used.store_le16(2 * row, masks.bitmask_x16(k => words[k] != 0))
   }
 
-  // It has room for any u8, so that indexing it needs no guard.
-  var dictionary = [u32(0); 256]
-  for i in 0..words_per_page {
-    position = comparisons.positions[i]
-    comparisons.entries[i] = replace(edit dictionary[position], page.load_le32(4 * i))
-  }
+  positions.fill_planes()
 }
 
-inline fn tag_words(page: [u8], comparisons: Comparisons) -> Tags {
+// Also notes what would be kept of each word if it matched: its position in four bits, and above
+// those its low bits XORed with the entry's.
+inline fn tag_words(page: [u8], positions: Positions, edit matches: Shorts, output: [u8]) -> Tags {
   require page.size == page_size
 
-  var tags = Tags {}
-  for block in 0..blocks_per_page {
-    first = words_per_block * block
-    zeros = masks.bitmask_x64(k => comparisons.positions[first + k] == zero_position)
-    near = masks.bitmask_x64(k => difference(page, comparisons, first + k) >> low_bit_count == 0)
-    tags.matches[block] = near & ~zeros
-    tags.differs[block] = ~masks.bitmask_x64(k => difference(page, comparisons, first + k) == 0)
-  }
+  var dictionary = [u32(0); dictionary_size], near = blank_plane, unequal = blank_plane, pair = 0
+  while pair < pairs_per_page {
+    // This pass leaves memory idle. Pages tend to be compressed in order, so it asks for the next
+    // one, and for as much of the output as a page usually takes.
+    page.prefetch(page_size + 2 * row_size * pair)
+    page.prefetch(page_size + 2 * row_size * pair + row_size)
+    output.prefetch(row_size * pair)
 
-  tags
-}
+    positions.link_pair(pair, (row, row_positions, row_links) => {
+      words = load_row(page, row_size * row)
+      entries = pick_from_two(dictionary, words, row_links.found)
+      dictionary = pick_from_two(dictionary, words, row_links.left)
 
-// Returns the bits in which a word differs from the entry that it found.
-inline fn difference(page: [u8], comparisons: Comparisons, i: Int) -> u32 {
-  page.load_le32(4 * i) ^ comparisons.entries[i]
-}
-
-inline fn write_new_words(page: [u8], tags: Tags, edit section: [u8]) {
-  require page.size == page_size
-
-  var at = 0
-  for block in 0..blocks_per_page {
-    each_set_bit(tags.new_words(block), k => {
-      section.store_le32(at, page.load_le32(block_size * block + 4 * k))
-      at += 4
+      changes = row_of(k => words[k] ^ entries[k])
+      near.store_le16(2 * row, masks.bitmask_x16(k => changes[k] < 1 << low_bit_count))
+      unequal.store_le16(2 * row, masks.bitmask_x16(k => changes[k] != 0))
+      kept = row_of(k => (changes[k] <<% 4) | row_positions[k])
+      for k in 0..words_per_row {
+        matches.store_le16(2 * (words_per_row * row + k), u16.wrap(kept[k]))
+      }
     })
+
+    pair += 1
+  }
+
+  Tags {
+    matches: plane_of(at => near.load_le64(at) & positions.used.load_le64(at)),
+    differs: plane_of(at => unequal.load_le64(at) & positions.used.load_le64(at)),
   }
 }
 
-inline fn write_positions(comparisons: Comparisons, tags: Tags, edit section: [u8]) {
-  var positions = [u8(0); words_per_page], count = 0
-  for block in 0..blocks_per_page {
-    each_set_bit(tags.matches[block], k => {
-      positions[count] = comparisons.positions[words_per_block * block + k]
-      count += 1
-    })
+// Returns which of the squeezed matches have low bits that differ.
+inline fn partial_matches(matches: Shorts, count: Size) -> Plane {
+  require count <= words_per_page
+
+  var partial = blank_plane
+  for row in 0..(count + 31) / 32 {
+    mask = masks.bitmask_x32(k => matches.load_le16(row_size * row + 2 * k) > 0xf)
+    partial.store_le32(4 * row, mask)
   }
 
-  fields.pack_nibbles(positions, edit section)
-}
-
-inline fn write_low_bits(page: [u8], comparisons: Comparisons, tags: Tags, edit section: [u8]) {
-  require page.size == page_size
-
-  var low_bits = [u8(0); 2 * words_per_page], at = 0
-  for block in 0..blocks_per_page {
-    each_set_bit(tags.partial_words(block), k => {
-      low_bits.store_le16(at, u16.wrap(difference(page, comparisons, words_per_block * block + k)))
-      at += 2
-    })
-  }
-
-  fields.pack_ten_bits(low_bits, edit section)
+  partial
 }

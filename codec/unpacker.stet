@@ -43,8 +43,9 @@ inline fn read_new_words(section: [u8], tags: Tags, edit routes: Routes, edit pa
   require page.size == page_size
 
   var at = 0
+  new_words = tags.new_words()
   for block in 0..blocks_per_page {
-    each_set_bit(tags.new_words(block), k => {
+    each_set_bit(new_words.load_le64(8 * block), k => {
       word = section.load_le32(at)
       page.store_le32(block_size * block + 4 * k, word)
       routes.targets[words_per_block * block + k] = position_of(word)
@@ -57,7 +58,7 @@ inline fn read_positions(section: [u8], tags: Tags, edit routes: Routes) {
   var positions = [u8(0); words_per_page], count = 0
   fields.unpack_nibbles(section, edit positions)
   for block in 0..blocks_per_page {
-    each_set_bit(tags.matches[block], k => {
+    each_set_bit(tags.matches.load_le64(8 * block), k => {
       position = positions[count]
       routes.sources[words_per_block * block + k] = position
       routes.targets[words_per_block * block + k] = position
@@ -71,8 +72,9 @@ inline fn read_low_bits(section: [u8], tags: Tags, edit page: [u8]) {
 
   var low_bits = [u8(0); 2 * words_per_page], at = 0
   fields.unpack_ten_bits(section, edit low_bits)
+  partial_words = tags.partial_words()
   for block in 0..blocks_per_page {
-    each_set_bit(tags.partial_words(block), k => {
+    each_set_bit(partial_words.load_le64(8 * block), k => {
       page.store_le32(block_size * block + 4 * k, low_bits.load_le16(at))
       at += 2
     })

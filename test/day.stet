@@ -93,7 +93,7 @@ fn Day.resume(self, app: Application, edit heap: [u8]) {
 fn report(job: Str, time: Duration) {
   seconds = time.float_seconds()
   speed = F64(round_count * total_pages * page_size) / 1e9 / seconds
-  Console.print("{job}: {seconds.to_fixed(2)} s, {speed.to_fixed(1)} GB/s")
+  Console.print("{job}: {seconds.to_fixed(3)} s, {speed.to_fixed(1)} GB/s")
 }
 
 fn main() {

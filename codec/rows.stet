@@ -1,0 +1,61 @@
+// A row is a small array that stands for a vector. In a `simd fn`, each function here becomes one
+// instruction with AVX-512, and a few with AVX2.
+//
+// A shuffle instruction ignores the upper bits of its indexes, and the masks in `pick` say so.
+
+import masks { Lane16, Lane64 }
+
+pub const words_per_row = 16
+pub const row_size = 4 * words_per_row
+
+pub type Row = [u32; words_per_row]
+pub type ByteRow = [u8; row_size]
+
+pub inline fn row_of(lane: fn(Lane16) -> u32) -> Row {
+  var row = [u32(0); words_per_row]
+  for k in 0..words_per_row { row[k] = lane(k) }
+  row
+}
+
+pub inline fn byte_row_of(lane: fn(Lane64) -> u8) -> ByteRow {
+  var row = [u8(0); row_size]
+  for k in 0..row_size { row[k] = lane(k) }
+  row
+}
+
+pub inline fn load_row(bytes: [u8], at: Int) -> Row {
+  require 0 <= at <= bytes.size - row_size
+
+  row_of(k => bytes.load_le32(at + 4 * k))
+}
+
+pub inline fn store_bytes<n>(edit bytes: [u8], at: Int, row: [u8; n]) {
+  require 0 <= at <= bytes.size - n
+
+  for k in 0..n { bytes[at + k] = row[k] }
+}
+
+// Returns the item that each index names.
+pub inline fn pick<n>(items: [u32; n], indexes: [u32; n]) -> [u32; n] {
+  require n.is_power_of_two()
+
+  var picked = [u32(0); n]
+  for k in 0..n { picked[k] = items[Int(indexes[k] & u32(n - 1))] }
+  picked
+}
+
+pub inline fn pick_bytes<n>(items: [u8; n], indexes: [u8; n]) -> [u8; n] {
+  require n.is_power_of_two(), n <= row_size
+
+  var picked = [u8(0); n]
+  for k in 0..n { picked[k] = items[Int(indexes[k] & u8(n - 1))] }
+  picked
+}
+
+// Indexes from 0 to 15 name the first row's words, and those from 16 to 31 name the second's.
+pub inline fn pick_from_two(first: Row, second: Row, indexes: Row) -> Row {
+  var both = [u32(0); 2 * words_per_row]
+  for k in 0..words_per_row { both[k] = first[k] }
+  for k in 0..words_per_row { both[words_per_row + k] = second[k] }
+  row_of(k => both[Int(indexes[k] & 31)])
+}
