@@ -4,11 +4,11 @@
 // when the row began. That depends only on the positions. So take the 16 entries and then the row's
 // 16 words as one list, and give each position a 32-bit mask of the items that use it. What a word
 // finds is then the highest bit below its own in its position's mask, and what's left in the
-// dictionary is each mask's highest bit.
+// dictionary is each mask's highest bit. A *link* names such an item by the zeros above its bit.
 
 import masks
 import ./format { Plane, blank_plane, blocks_per_page, words_per_block, words_per_page }
-import ./rows { ByteRow, Row, byte_row_of, pick, row_of, words_per_row }
+import ./rows { ByteRow, Row, byte_row_of, pick, pick_from_two, row_of, words_per_row }
 
 pub const pairs_per_page = words_per_page / (2 * words_per_row)
 
@@ -30,10 +30,16 @@ pub inline fn Positions.fill_planes(edit self) {
   }
 }
 
-// These hold indexes into the dictionary as it was before a row (0 to 15), and the row (16 to 31).
+// Links 0 to 15 name a row's words, from the last. Links 16 to 31 name the entries of the
+// dictionary as it was before the row.
 pub data Links {
   found: Row,  // For each word, what it finds at its position.
   left: Row,   // For each position, what's there after the row.
+}
+
+// Returns the word or entry that each link names.
+pub inline fn follow(links: Row, words: Row, dictionary: Row) -> Row {
+  pick_from_two(row_of(k => words[words_per_row - 1 - k]), dictionary, links)
 }
 
 // Calls `visit` for two rows in turn, with each one's number, positions and links.
@@ -64,17 +70,15 @@ inline fn Positions.users(self, pair: Int) -> Row {
 }
 
 inline fn link(users: Row, positions: Row) -> Links {
+  // No mask is zero, since each has its own entry's bit.
   same_position = pick(users, positions)
   Links {
-    found: row_of(k => highest_bit(same_position[k] & earlier_bits[k])),
-    left: row_of(p => highest_bit(users[p])),
+    found: row_of(k => u32((same_position[k] & earlier_bits[k]).leading_zeros())),
+    left: row_of(p => u32(users[p].leading_zeros())),
   }
 }
 
-// No mask here is zero, since each has its own entry's bit.
-inline fn highest_bit(mask: u32) -> u32 { u32(mask.leading_zeros()) ^ 31 }
-
-const entry_bits: Row = row_of(p => u32(1) << p)
+const entry_bits: Row = row_of(p => u32(1) << (15 - p))
 const earlier_bits: Row = row_of(k => (u32(1) << (16 + k)) - 1)
 
 // XORing a plane with these leaves a one for each word that agrees with position p in that bit.

@@ -1,6 +1,6 @@
 import random
 
-test "the links are what a dictionary of indexes gives" (seed: Int) {
+test "the links are what a dictionary of links gives" (seed: Int) {
   // With few positions in use, the chains within a row are long.
   var rng = random.new(seed), positions = Positions {}
   position_count = rng.between(1, 16)
@@ -14,12 +14,12 @@ test "the links are what a dictionary of indexes gives" (seed: Int) {
       expect row == rows_seen
       rows_seen += 1
 
-      var dictionary = row_of(p => u32(p))
+      var dictionary = row_of(p => u32(16 + p))
       for k in 0..16 {
         i = 16 * row + k
         position = positions.bytes[i]
         expect row_positions[k] == position and links.found[k] == dictionary[position]
-        if (positions.used[i / 8] >> (i % 8)) & 1 == 1 { dictionary[position] = u32(16 + k) }
+        if (positions.used[i / 8] >> (i % 8)) & 1 == 1 { dictionary[position] = u32(15 - k) }
       }
 
       expect links.left == dictionary

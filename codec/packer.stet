@@ -7,8 +7,8 @@ import ./format {
   Plane, Tags, blank_plane, dictionary_size, low_bit_count, page_size, plane_of, plane_size,
   position_of, words_per_page,
 }
-import ./links { Positions, pairs_per_page }
-import ./rows { load_row, pick_from_two, row_of, row_size, words_per_row }
+import ./links { Positions, follow, pairs_per_page }
+import ./rows { load_row, row_of, row_size, words_per_row }
 import ./squeeze { Shorts, no_shorts, squeeze_shorts, squeeze_words }
 
 // Writes the packed page at the start of `output`, and returns its size. If there's no room for it,
@@ -64,8 +64,8 @@ inline fn tag_words(page: [u8], positions: Positions, edit matches: Shorts, outp
 
     positions.link_pair(pair, (row, row_positions, row_links) => {
       words = load_row(page, row_size * row)
-      entries = pick_from_two(dictionary, words, row_links.found)
-      dictionary = pick_from_two(dictionary, words, row_links.left)
+      entries = follow(row_links.found, words, dictionary)
+      dictionary = follow(row_links.left, words, dictionary)
 
       changes = row_of(k => words[k] ^ entries[k])
       near.store_le16(2 * row, masks.bitmask_x16(k => changes[k] < 1 << low_bit_count))
