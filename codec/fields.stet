@@ -1,22 +1,18 @@
 // Packs numbers of 4 or 10 bits end to end, lowest bit first, and unpacks them again.
 //
-// These work on whole rows. So callers keep the numbers in arrays of a fixed size, and follow those
-// to be packed with zeros, which become the padding.
+// These work on whole rows. So the numbers to be packed are followed by zeros, which become the
+// padding. Unpacking goes backward, so that the last row is filled out with the bytes before the
+// section, which a packed page always has. It may write anything in the row before its numbers.
 
-import ./format { words_per_page }
-import ./rows { ByteRow, byte_row_of, load_row, pick_bytes, row_of, row_size, store_bytes }
+import ./format { page_size, words_per_page }
+import ./rows {
+  ByteRow, Row, byte_row_of, load_bytes, load_row, pick_bytes, row_of, row_size, store_bytes,
+  store_row,
+}
 import ./squeeze { Shorts }
-
-pub type Nibbles = [u8; words_per_page]
-
-// Each number has two bytes, little-endian, so that a group of four is read with one load.
-pub type TenBitNumbers = [u8; 2 * words_per_page]
 
 const max_nibble_bytes = words_per_page / 2
 const max_ten_bit_bytes = words_per_page / 4 * 5
-
-// A group is five bytes, but is loaded and stored as eight.
-const overhang = 3
 
 // Packs the lowest four bits of as many numbers as `packed` has room for.
 pub inline fn pack_nibbles(numbers: Shorts, edit packed: [u8]) {
@@ -32,16 +28,22 @@ pub inline fn pack_nibbles(numbers: Shorts, edit packed: [u8]) {
   packed.copy_from(bytes[..packed.size])
 }
 
-pub inline fn unpack_nibbles(packed: [u8], edit nibbles: Nibbles) {
-  require packed.size <= max_nibble_bytes
+// Unpacks the last `size` bytes of `packed`, so that each nibble is a byte at the end of `nibbles`.
+pub inline fn unpack_nibbles(packed: [u8], size: Size, edit nibbles: [u8]) {
+  require size + row_size <= packed.size, 2 * size + row_size <= nibbles.size
 
-  for i in 0..packed.size {
-    pair = u16(packed[i])
-    nibbles.store_le16(2 * i, (pair | (pair << 4)) & 0x0f0f)
+  for row in 0..(size + 31) / 32 {
+    from = packed.size - 32 * (row + 1)
+    to = nibbles.size - row_size * (row + 1)
+    var pairs = [u16(0); 32]
+    for k in 0..32 { pairs[k] = packed[from + k] }
+    for k in 0..32 {
+      nibbles.store_le16(to + 2 * k, (pairs[k] | (pairs[k] << 4)) & 0x0f0f)
+    }
   }
 }
 
-// Packs the next ten bits of as many numbers as `packed` has room for, and overwrites the numbers.
+// Packs bits 4 to 13 of as many numbers as `packed` has room for, and overwrites the numbers.
 pub inline fn pack_ten_bits(edit numbers: Shorts, edit packed: [u8]) {
   require packed.size <= max_ten_bit_bytes
 
@@ -60,16 +62,6 @@ pub inline fn pack_ten_bits(edit numbers: Shorts, edit packed: [u8]) {
 
 const five_of_each_eight: ByteRow = byte_row_of(k => u8(if k < 40 { k / 5 * 8 + k % 5 } else { 0 }))
 
-pub inline fn unpack_ten_bits(packed: [u8], edit numbers: TenBitNumbers) {
-  require packed.size <= max_ten_bit_bytes
-
-  var padded = [u8(0); max_ten_bit_bytes + overhang]
-  padded[..packed.size].copy_from(packed)
-  for group in 0..(packed.size + 4) / 5 {
-    numbers.store_le64(8 * group, open_gaps(padded.load_le64(5 * group)))
-  }
-}
-
 // Moves the low 10 bits of each 16-bit quarter together, into the low 40 bits.
 inline fn close_gaps(spread: u64) -> u64 {
   claim open_gaps(result) == spread & 0x03ff_03ff_03ff_03ff by bits
@@ -78,7 +70,31 @@ inline fn close_gaps(spread: u64) -> u64 {
   (pairs & 0x00_000f_ffff) | ((pairs >> 12) & 0xff_fff0_0000)
 }
 
-inline fn open_gaps(group: u64) -> u64 {
+spec fn open_gaps(group: u64) -> u64 {
   pairs = (group & 0x00_000f_ffff) | ((group & 0xff_fff0_0000) << 12)
   (pairs & 0x0000_03ff_0000_03ff) | ((pairs & 0x000f_fc00_000f_fc00) << 6)
 }
+
+// Unpacks the `count` numbers that `packed` ends with, so that each is bits 4 to 13 of a word at
+// the end of `page`. The four bits below it are ones.
+pub inline fn unpack_ten_bits(packed: [u8], count: Size, edit page: [u8]) {
+  require count <= words_per_page, 10 * count / 8 + row_size <= packed.size, page.size == page_size
+
+  padding = u32((8 - 10 * count % 8) % 8)
+  shifts = row_of(k => unpadded_shifts[k] - padding)
+  for row in 0..(count + 15) / 16 {
+    bytes = load_bytes(packed, packed.size - 20 * row - row_size)
+    around = load_row(pick_bytes(bytes, four_around_each), 0)
+    numbers = row_of(k => ((around[k] >> Int(shifts[k] & 31)) & 0x3ff0) | 0xf)
+    store_row(edit page, page_size - row_size * (row + 1), numbers)
+  }
+}
+
+// Where the kth of the 16 numbers that end a row of bytes starts, if there's no padding after them.
+fn first_bit(k: Int) -> Int { 8 * row_size - 10 * (16 - k) }
+
+// The first of four bytes that hold that number, and enough bits below it for any padding.
+fn first_byte(k: Int) -> Int { (first_bit(k) + 10).ceil_div(8) - 4 }
+
+const four_around_each: ByteRow = byte_row_of(k => u8(first_byte(k / 4) + k % 4))
+const unpadded_shifts: Row = row_of(k => u32(first_bit(k) - 8 * first_byte(k) - 4))

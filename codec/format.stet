@@ -23,8 +23,6 @@
 //   positions  4 bits each
 //   low bits   10 bits each
 
-import masks
-
 pub const page_size = 4096
 pub const words_per_page = page_size / 4
 pub const dictionary_size = 16
@@ -36,7 +34,6 @@ pub const packed_marker: u8 = 2
 
 // A block is as many words as a u64 has bits, so that its tags are two masks.
 pub const words_per_block = 64
-pub const block_size = 4 * words_per_block
 pub const blocks_per_page = words_per_page / words_per_block
 
 pub const plane_size = words_per_page / 8
@@ -58,7 +55,7 @@ pub inline fn plane_of(bits_at: fn(Int) -> u64) -> Plane {
   plane
 }
 
-inline fn count_ones(plane: Plane) -> Size {
+pub inline fn count_ones(plane: Plane) -> Size {
   var count = 0
   for block in 0..blocks_per_page { count += plane.load_le64(8 * block).count_ones() }
   count
@@ -98,13 +95,4 @@ pub inline fn Tags.layout(self) -> Layout {
   low_bits_start = positions_start + (count_ones(@matches) + 1) / 2
   size = low_bits_start + (low_bit_count * count_ones(@partial_words()) + 7) / 8
   Layout { positions_start, low_bits_start, size }
-}
-
-// Calls `visit` with the place of each bit that's set, from the lowest.
-pub inline fn each_set_bit(mask: u64, visit: fn(Int)) {
-  var left = mask
-  while left != 0 {
-    visit(masks.first_set_bit(left))
-    left = masks.clear_first_set_bit(left)
-  }
 }

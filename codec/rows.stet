@@ -29,10 +29,27 @@ pub inline fn load_row(bytes: [u8], at: Int) -> Row {
   row_of(k => bytes.load_le32(at + 4 * k))
 }
 
+pub inline fn store_row(edit bytes: [u8], at: Int, row: Row) {
+  require 0 <= at <= bytes.size - row_size
+
+  for k in 0..words_per_row { bytes.store_le32(at + 4 * k, row[k]) }
+}
+
+pub inline fn load_bytes(bytes: [u8], at: Int) -> ByteRow {
+  require 0 <= at <= bytes.size - row_size
+
+  byte_row_of(k => bytes[at + k])
+}
+
 pub inline fn store_bytes<n>(edit bytes: [u8], at: Int, row: [u8; n]) {
   require 0 <= at <= bytes.size - n
 
   for k in 0..n { bytes[at + k] = row[k] }
+}
+
+// Takes each word from `if_set` where its bit of the mask is set, and otherwise from `if_clear`.
+pub inline fn blend(mask: u16, if_set: Row, if_clear: Row) -> Row {
+  row_of(k => if (mask >> k) & 1 != 0 { if_set[k] } else { if_clear[k] })
 }
 
 // Returns the item that each index names.

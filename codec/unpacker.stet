@@ -1,23 +1,18 @@
-// Unpacks a page in two passes. The first copies each section's items to the words that they belong
-// to. The second replays the dictionary, and treats every word alike so that it needs no branch.
+// Unpacks a page in passes, none of which branches on a word. The first ones find every word's
+// position, and the last replays the dictionary a row at a time. Until then, the page itself is
+// their scratch memory.
 
 import ./fields
 import ./format {
-  Layout, Tags, block_size, blocks_per_page, dictionary_size, each_set_bit, page_size, position_of,
-  tags_size, words_per_block, words_per_page,
+  Layout, Tags, blocks_per_page, count_ones, dictionary_size, page_size, plane_of, position_of,
+  tags_size, words_per_page,
 }
-
-// Two spare entries follow the dictionary's own. Nothing writes the first, so it stays zero, and
-// nothing reads the second.
-const zero_entry: u8 = dictionary_size
-const discard_entry: u8 = dictionary_size + 1
-
-// For each word, the entry that it's XORed with, and the entry that it then replaces. They start as
-// a zero word's.
-type Routes {
-  sources: [u8; words_per_page] = [zero_entry; words_per_page],
-  targets: [u8; words_per_page] = [discard_entry; words_per_page],
+import ./links { Positions, follow, pairs_per_page }
+import ./rows {
+  Row, blend, byte_row_of, load_bytes, load_row, pick, row_of, row_size, store_bytes, store_row,
+  words_per_row,
 }
+import ./spread { counts_before, spread_bytes, spread_words }
 
 // Returns the size of the packed page that `packed` begins with, or none if its tags are cut short.
 pub simd fn packed_size(packed: [u8]) -> Size? {
@@ -30,66 +25,102 @@ pub simd fn unpack(packed: [u8], edit page: [u8]) {
   require page.size == page_size, packed.size >= tags_size
 
   tags = Tags.read(packed)
-  Layout { positions_start, low_bits_start, size } = tags.layout()
-  var routes = Routes {}
-  page.fill(0)
-  read_new_words(packed[tags_size..positions_start], tags, edit routes, edit page)
-  read_positions(packed[positions_start..low_bits_start], tags, edit routes)
-  read_low_bits(packed[low_bits_start..size], tags, edit page)
-  replay_dictionary(routes, edit page)
+  var positions = Positions {}
+  find_positions(packed, tags, edit positions, edit page)
+  fields.unpack_ten_bits(packed, count_ones(tags.partial_words()), edit page)
+  replay_dictionary(packed, tags, positions, edit page)
 }
 
-inline fn read_new_words(section: [u8], tags: Tags, edit routes: Routes, edit page: [u8]) {
-  require page.size == page_size
+// The new words' positions and the matches' are listed in the scratch memory, and these are where
+// the lists end. Each has room for every word, with a row to spare on either side.
+const new_list_end = row_size + words_per_page
+const match_list_end = 2 * new_list_end
 
-  var at = 0
+inline fn find_positions(packed: [u8], tags: Tags, edit positions: Positions, edit scratch: [u8]) {
+  require scratch.size == page_size
+
+  Layout { positions_start, low_bits_start, .. } = tags.layout()
   new_words = tags.new_words()
-  for block in 0..blocks_per_page {
-    each_set_bit(new_words.load_le64(8 * block), k => {
-      word = section.load_le32(at)
-      page.store_le32(block_size * block + 4 * k, word)
-      routes.targets[words_per_block * block + k] = position_of(word)
-      at += 4
-    })
+  new_count = count_ones(new_words)
+  for row in 0..(new_count + 15) / words_per_row {
+    words = load_row(packed, positions_start - row_size * (row + 1))
+    to = new_list_end - words_per_row * (row + 1)
+    for k in 0..words_per_row { scratch[to + k] = position_of(words[k]) }
   }
+
+  section_size = low_bits_start - positions_start
+  fields.unpack_nibbles(packed[..low_bits_start], section_size, edit scratch[..match_list_end])
+
+  new_counts = counts_before(new_words)
+  match_counts = counts_before(tags.matches)
+  var new_at = new_list_end - new_count, match_at = match_list_end - 2 * section_size
+  for block in 0..blocks_per_page {
+    matches = tags.matches.load_le64(8 * block)
+    if_new = spread_bytes(load_bytes(scratch, new_at), new_words, new_counts, block)
+    if_match = spread_bytes(load_bytes(scratch, match_at), tags.matches, match_counts, block)
+    merged = byte_row_of(k => if (matches >> k) & 1 != 0 { if_match[k] } else { if_new[k] })
+    store_bytes(edit positions.bytes, row_size * block, merged)
+    new_at += new_words.load_le64(8 * block).count_ones()
+    match_at += matches.count_ones()
+  }
+
+  positions.used = plane_of(at => tags.matches.load_le64(at) | tags.differs.load_le64(at))
+  positions.fill_planes()
 }
 
-inline fn read_positions(section: [u8], tags: Tags, edit routes: Routes) {
-  var positions = [u8(0); words_per_page], count = 0
-  fields.unpack_nibbles(section, edit positions)
-  for block in 0..blocks_per_page {
-    each_set_bit(tags.matches.load_le64(8 * block), k => {
-      position = positions[count]
-      routes.sources[words_per_block * block + k] = position
-      routes.targets[words_per_block * block + k] = position
-      count += 1
-    })
-  }
-}
-
-inline fn read_low_bits(section: [u8], tags: Tags, edit page: [u8]) {
+// The page ends with the partial matches' low bits, a word for each. A row never overwrites those
+// of a later row, since there are no more of them than there are words after it.
+inline fn replay_dictionary(packed: [u8], tags: Tags, positions: Positions, edit page: [u8]) {
   require page.size == page_size
 
-  var low_bits = [u8(0); 2 * words_per_page], at = 0
-  fields.unpack_ten_bits(section, edit low_bits)
+  new_words = tags.new_words()
   partial_words = tags.partial_words()
-  for block in 0..blocks_per_page {
-    each_set_bit(partial_words.load_le64(8 * block), k => {
-      page.store_le32(block_size * block + 4 * k, low_bits.load_le16(at))
-      at += 2
+  var new_end = tags_size, low_bits_end = page_size - 4 * count_ones(partial_words)
+  var dictionary = [u32(0); dictionary_size], pair = 0
+  while pair < pairs_per_page {
+    // Compressed pages tend to lie end to end, and be restored in order.
+    packed.prefetch(packed.size + row_size * pair)
+
+    positions.link_pair(pair, (row, row_positions, row_links) => {
+      half = row - 2 * pair
+      new_end += 4 * new_words.load_le16(2 * row).count_ones()
+      low_bits_end += 4 * partial_words.load_le16(2 * row).count_ones()
+      if_new = spread_words(load_row(packed, new_end - row_size), new_words, pair, half, 0)
+      changes =
+        spread_words(load_row(page, low_bits_end - row_size), partial_words, pair, half, 0xf)
+
+      // This is right for each word but those that matched an earlier word of the same row.
+      matches = tags.matches.load_le16(2 * row)
+      bases = blend(matches, pick(dictionary, row_positions), if_new)
+      starts = row_of(k => bases[k] ^ (changes[k] >> 4))
+
+      chains = resolve_chains(matches, row_links.found, changes)
+      firsts = pick(starts, chains)
+      words = row_of(k => firsts[k] ^ (chains[k] >> 4))
+      dictionary = follow(row_links.left, words, dictionary)
+      store_row(edit page, row_size * row, words)
     })
+
+    pair += 1
   }
 }
 
-// Turns what was kept of each word into the word itself.
-inline fn replay_dictionary(routes: Routes, edit page: [u8]) {
-  require page.size == page_size
+// A word that matched an earlier one of its row is part of a chain. For each word, this returns the
+// lane where its chain starts, and above those four bits, the XOR of every change since then.
+inline fn resolve_chains(matches: u16, found: Row, changes: Row) -> Row {
+  // XORing a link with the four ones below a change turns it into a lane.
+  var chains = row_of(k => {
+    is_chained = ((matches >> k) & 1 != 0) & (found[k] < words_per_row)
+    if is_chained { changes[k] ^ found[k] } else { own_lanes[k] }
+  })
 
-  // It has room for any u8, so that indexing it needs no guard.
-  var dictionary = [u32(0); 256]
-  for i in 0..words_per_page {
-    word = page.load_le32(4 * i) ^ dictionary[routes.sources[i]]
-    dictionary[routes.targets[i]] = word
-    page.store_le32(4 * i, word)
+  // Each round doubles how far back a word reaches, and a chain has at most 15 steps.
+  for _ in 0..4 {
+    further = pick(chains, chains)
+    chains = row_of(k => (chains[k] & ~0xf) ^ further[k])
   }
+
+  chains
 }
+
+const own_lanes: Row = row_of(k => u32(k))

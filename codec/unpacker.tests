@@ -1,5 +1,5 @@
 import random
-import ../tests/pages { mixed_page, noise_page }
+import ../tests/pages { mixed_page, noise_page, page_of }
 import ../tests/plain
 
 fn unpacked(packed: [u8]) -> List<u8> {
@@ -13,6 +13,21 @@ test "it undoes the plain version's packing" (seed: Int) {
   packed = plain.pack(page)
   expect packed_size(packed) == packed.size
   expect unpacked(packed) == page
+}
+
+// The longest chains fill a row. These also fill each list in the scratch memory, or leave it
+// empty.
+test "it undoes the plain version's packing when a run of words has the same tag" {
+  run = each(
+    List.filled(1024, u32.max_value()),
+    List.filled_by(1024, i => u32(1 + i * 389 % 1023)),
+    List.filled_by(1024, i => u32(0x2000_0000 + i * 389 % 1024)),
+    List.filled_by(1024, i => u32((i + 1) * 1025)),
+  )
+
+  count = each(0, 1, 15, 16, 17, 512, 1023, 1024)
+  page = page_of(List.filled(each(0, 1024 - count), u32(0)) + run[..count])
+  expect unpacked(plain.pack(page)) == page
 }
 
 // No packer writes these. They name entries that were never filled, have padding that isn't zero,
