@@ -52,6 +52,10 @@ pub inline fn blend(mask: u16, if_set: Row, if_clear: Row) -> Row {
   row_of(k => if (mask >> k) & 1 != 0 { if_set[k] } else { if_clear[k] })
 }
 
+pub inline fn blend_bytes(mask: u64, if_set: ByteRow, if_clear: ByteRow) -> ByteRow {
+  byte_row_of(k => if (mask >> k) & 1 != 0 { if_set[k] } else { if_clear[k] })
+}
+
 // Returns the item that each index names.
 pub inline fn pick<n>(items: [u32; n], indexes: [u32; n]) -> [u32; n] {
   require n.is_power_of_two()

@@ -2,28 +2,39 @@
 // no table, since a word's item is found by counting the selected words before or after it.
 
 import ./format { Plane, blocks_per_page, plane_of, plane_size }
-import ./rows { ByteRow, Row, blend, byte_row_of, pick, pick_bytes, row_of, row_size }
+import ./rows { ByteRow, Row, blend, blend_bytes, byte_row_of, pick, pick_bytes, row_of, row_size }
 
-// For each byte of a plane, counts the bits in the bytes before it that belong to the same block.
-pub inline fn counts_before(selected: Plane) -> Plane {
-  var counts = [u8(0); plane_size]
-  for k in 0..plane_size { counts[k] = u8(selected[k].count_ones()) }
+// A plane, and for each of its bytes, how many bits of the same block are set before that byte.
+pub type Counted { selected: Plane, counts: Plane }
+
+pub inline fn Counted.new(selected: Plane) -> Counted {
+  var ones = [u8(0); plane_size]
+  for k in 0..plane_size { ones[k] = u8(selected[k].count_ones()) }
 
   // The product adds each byte to those above it, and drops the total of all eight.
-  plane_of(at => counts.load_le64(at) *% 0x0101_0101_0101_0100)
+  Counted { selected, counts: plane_of(at => ones.load_le64(at) *% 0x0101_0101_0101_0100) }
 }
 
-// Gives the first of `items` to a block's selected words, and anything to the others. `counts` has
-// to be `counts_before(selected)`.
-pub inline fn spread_bytes(items: ByteRow, selected: Plane, counts: Plane, block: Int) -> ByteRow {
+// Gives a block's words that `a` selects the first of `a_items`, and those that `b` selects the
+// first of `b_items`. Any other word may get anything.
+pub inline fn merge_bytes(
+  a: Counted,
+  a_items: ByteRow,
+  b: Counted,
+  b_items: ByteRow,
+  block: Int,
+) -> ByteRow {
   require 0 <= block < blocks_per_page
 
-  bits = eight_of_each(selected.load_le64(8 * block))
-  before = eight_of_each(counts.load_le64(8 * block))
-  in_byte = byte_row_of(k => u8((bits[k] & lower_bits[k]).count_ones()))
+  at = 8 * block
+  in_a = a.selected.load_le64(at)
+  bits = blend_bytes(in_a, eight_of_each(in_a), eight_of_each(b.selected.load_le64(at)))
+  before =
+    blend_bytes(in_a, eight_of_each(a.counts.load_le64(at)), eight_of_each(b.counts.load_le64(at)))
 
   // A place is at most 63, so the sum never wraps.
-  pick_bytes(items, byte_row_of(k => before[k] +% in_byte[k]))
+  places = byte_row_of(k => before[k] +% u8((bits[k] & lower_bits[k]).count_ones()))
+  blend_bytes(in_a, pick_bytes(a_items, places), pick_bytes(b_items, places))
 }
 
 inline fn eight_of_each(eight_bytes: u64) -> ByteRow {

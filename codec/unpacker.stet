@@ -9,10 +9,9 @@ import ./format {
 }
 import ./links { Positions, follow, pairs_per_page }
 import ./rows {
-  Row, blend, byte_row_of, load_bytes, load_row, pick, row_of, row_size, store_bytes, store_row,
-  words_per_row,
+  Row, blend, load_bytes, load_row, pick, row_of, row_size, store_bytes, store_row, words_per_row,
 }
-import ./spread { counts_before, spread_bytes, spread_words }
+import ./spread { Counted, merge_bytes, spread_words }
 
 // Returns the size of the packed page that `packed` begins with, or none if its tags are cut short.
 pub simd fn packed_size(packed: [u8]) -> Size? {
@@ -51,17 +50,16 @@ inline fn find_positions(packed: [u8], tags: Tags, edit positions: Positions, ed
   section_size = low_bits_start - positions_start
   fields.unpack_nibbles(packed[..low_bits_start], section_size, edit scratch[..match_list_end])
 
-  new_counts = counts_before(new_words)
-  match_counts = counts_before(tags.matches)
+  counted_new = Counted(new_words)
+  counted_matches = Counted(tags.matches)
   var new_at = new_list_end - new_count, match_at = match_list_end - 2 * section_size
   for block in 0..blocks_per_page {
-    matches = tags.matches.load_le64(8 * block)
-    if_new = spread_bytes(load_bytes(scratch, new_at), new_words, new_counts, block)
-    if_match = spread_bytes(load_bytes(scratch, match_at), tags.matches, match_counts, block)
-    merged = byte_row_of(k => if (matches >> k) & 1 != 0 { if_match[k] } else { if_new[k] })
+    of_new = load_bytes(scratch, new_at)
+    of_matches = load_bytes(scratch, match_at)
+    merged = merge_bytes(counted_matches, of_matches, counted_new, of_new, block)
     store_bytes(edit positions.bytes, row_size * block, merged)
     new_at += new_words.load_le64(8 * block).count_ones()
-    match_at += matches.count_ones()
+    match_at += tags.matches.load_le64(8 * block).count_ones()
   }
 
   positions.used = plane_of(at => tags.matches.load_le64(at) | tags.differs.load_le64(at))
