@@ -1,6 +1,7 @@
 // An organiser's day: suspends 256 MiB of applications a page at a time, and restores them in a
 // shuffled order, 16 times over. It prints how long that took, and then checks every byte.
 
+import crc
 import pagepress { max_compressed_size, page_size }
 import random
 import ../demo/heaps { App }
@@ -9,6 +10,10 @@ const total_pages = (256 << 20) / page_size
 const min_app_pages = 12
 const max_app_pages = 40
 const round_count = 16
+
+// The CRC of the day's compressed pages, as the first version of the package wrote them. Tests run
+// vector code a lane at a time, so this is what compares the real instructions' output.
+const compressed_crc = 0x414a_e60d
 
 // An application's heap is a run of the day's pages.
 data Application { first_page: Size, page_count: Size }
@@ -112,6 +117,9 @@ fn main() {
   Console.print("{day.applications.size} applications in {day.starts[total_pages]} bytes")
   report("suspend", suspend_time)
   report("resume", resume_time)
+
+  found_crc = crc.crc32(0, day.memory[..day.starts[total_pages]])
+  if found_crc != compressed_crc { panic("the compressed bytes have changed") }
 
   for app in day.applications {
     day.resume(app, edit heap)
