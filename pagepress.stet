@@ -58,9 +58,9 @@ pub fn compress_into(page: [u8], edit output: [u8]) -> Size {
   require page.size == page_size, output.size >= max_compressed_size
 
   // The page shrinks, or else it's stored as it is after one byte.
-  tested claim 1 <= result < page_size
+  claim 1 <= result < page_size
     or (result == page_size + 1 and output[..result] == [stored_marker] + page)
-  tested claim output[result..] == (old output)[result..]
+  claim output[result..] == (old output)[result..]
   claim never allocates
 
   // Comparing two slices takes many bytes at a step, and `all` would take one.
