@@ -24,7 +24,7 @@ fn main() {
 | `compress_into(page, edit output)` | Writes to the start of your buffer, which needs `max_compressed_size` bytes, and returns the size. |
 | `decompress_into(compressed, edit page)` | Overwrites your page, or fails as `decompress` does. |
 
-The last two use no heap, and under 16 KiB of stack. A page that isn't `page_size` bytes, or an output buffer that's too small, is the caller's mistake and panics. Keep each compressed page's size, since restoring takes exactly those bytes. There's no checksum, so damage that leaves the size right gives a wrong page.
+The last two use no heap, and about 5 KiB of stack. A page that isn't `page_size` bytes, or an output buffer that's too small, is the caller's mistake and panics. Keep each compressed page's size, since restoring takes exactly those bytes. There's no checksum, so damage that leaves the size right gives a wrong page.
 
 A zero word takes 2 bits, an exact match 6, a partial match 16 and a new word 34. A page of zeros takes one byte, and one that won't shrink, such as text or a picture, takes 4,097. codec/format.stet describes the format.
 
@@ -49,9 +49,18 @@ demo/ fills a pocket organiser's memory with made-up applications, and then rest
 
 | Pages | Size after | Compress | Restore |
 |-|-|-|-|
-| The demo's heaps | 52% | 1.6 GB/s | 1.8 GB/s |
-| Random bytes | 100.02% | 3.3 GB/s | 16 GB/s |
-| Zeros | 0.02% | 30 GB/s | 30 GB/s |
+| The demo's heaps | 52% | 6.2 GB/s | 6.4 GB/s |
+| Random bytes | 100.02% | 8.6 GB/s | 16 GB/s |
+| Zeros | 0.02% | 27 GB/s | 30 GB/s |
+
+`stet build test/day.stet -o tmp/day && tmp/day` suspends 256 MiB of applications and restores them in a shuffled order, 16 times over. On the same core:
+
+| Build | Suspend | Restore |
+|-|-|-|
+| With AVX-512 | 0.8 s | 0.7 s |
+| With `--no-avx512`, as on a processor that only has AVX2 | 2.4 s | 3.7 s |
+
+The code works on 16 words at a time, which suits AVX-512 and is several times slower without it. codec/links.stet explains how that's done with a dictionary. Each call also prefetches the memory just after its input, so going through pages in the order that they lie in memory is quickest.
 
 ## What's proved
 These hold for every call that doesn't panic.
@@ -63,5 +72,6 @@ These hold for every call that doesn't panic.
 
 ## What's only tested
 - Blank and packed pages come back byte for byte, whatever was compressed before them. The packer and the unpacker are each compared with a plain version that goes a bit at a time (tests/plain.tests).
+- The built code writes the same bytes as the package's first version did, on the 256 MiB of test/day.stet.
 - No input causes a panic. The tests try every truncation of sample pages, damaged tags and random sections. Indexes that aren't proved safe are checked at run time.
 - The sample heaps take about half the space, and 512 MiB of them go there and back in under ten seconds.

@@ -42,7 +42,8 @@ pub inline fn follow(links: Row, words: Row, dictionary: Row) -> Row {
   pick_from_two(row_of(k => words[words_per_row - 1 - k]), dictionary, links)
 }
 
-// Calls `visit` for two rows in turn, with each one's number, positions and links.
+// Calls `visit` for two rows in turn, with each one's number, positions and links. Call it from
+// a `while`, since a `for` over the pairs would be unrolled into 32 copies.
 pub inline fn Positions.link_pair(self, pair: Int, visit: fn(Int, Row, Links)) {
   require 0 <= pair < pairs_per_page
 
