@@ -19,9 +19,9 @@ pub simd fn packed_size(packed: [u8]) -> Size? {
   Tags.read(packed).layout().size
 }
 
-// Overwrites `page` with a packed page, whose size has to be the one that `packed_size` returns.
+// Overwrites `page` with a packed page.
 pub simd fn unpack(packed: [u8], edit page: [u8]) {
-  require page.size == page_size, packed.size >= tags_size
+  require page.size == page_size, packed.size >= tags_size, packed_size(packed) == packed.size
 
   tags = Tags.read(packed)
   var positions = Positions {}
