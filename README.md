@@ -45,7 +45,7 @@ demo/ fills a pocket organiser's memory with made-up applications, and then rest
     All 77 came back byte for byte.
 
 ## Speed
-`stet build test/large.stet -o tmp/large && tmp/large` compresses and restores 512 MiB of each kind of page, in batches that fit in the cache. On one core of a Xeon with AVX-512:
+`stet build bench/large.stet -o tmp/large && tmp/large` compresses and restores 512 MiB of each kind of page, in batches that fit in the cache. On one core of a Xeon with AVX-512:
 
 | Pages | Size after | Compress | Restore |
 |-|-|-|-|
@@ -53,14 +53,14 @@ demo/ fills a pocket organiser's memory with made-up applications, and then rest
 | Random bytes | 100.02% | 8.6 GB/s | 16 GB/s |
 | Zeros | 0.02% | 27 GB/s | 30 GB/s |
 
-`stet build test/day.stet -o tmp/day && tmp/day` suspends 256 MiB of applications and restores them in a shuffled order, 16 times over. On the same core:
+`stet build bench/day.stet -o tmp/day && tmp/day` suspends 256 MiB of applications and restores them in a shuffled order, 16 times over. On the same core:
 
 | Build | Suspend | Restore |
 |-|-|-|
 | With AVX-512 | 0.8 s | 0.7 s |
 | With `--no-avx512`, as on a processor that only has AVX2 | 2.4 s | 3.7 s |
 
-The code works on 16 words at a time, which suits AVX-512 and is several times slower without it. codec/links.stet explains how that's done with a dictionary. Each call also prefetches the memory just after its input, so going through pages in the order that they lie in memory is quickest.
+The code works on 16 words at a time, which suits AVX-512 and is several times slower without it. A development build, such as `stet run` makes, has no vector instructions, and is about 100 times slower. codec/links.stet explains how that's done with a dictionary. Each call also prefetches the memory just after its input, so going through pages in the order that they lie in memory is quickest.
 
 ## What's proved
 These hold for every call that doesn't panic.
@@ -72,6 +72,6 @@ These hold for every call that doesn't panic.
 
 ## What's only tested
 - Blank and packed pages come back byte for byte, whatever was compressed before them. The packer and the unpacker are each compared with a plain version that goes a bit at a time (tests/plain.tests).
-- The built code writes the same bytes as the package's first version did, on the 256 MiB of test/day.stet.
+- The built code writes the same bytes as the package's first version did, on the 256 MiB of bench/day.stet.
 - No input causes a panic. The tests try every truncation of sample pages, damaged tags and random sections. Indexes that aren't proved safe are checked at run time.
 - The sample heaps take about half the space, and 512 MiB of them go there and back in under ten seconds.
