@@ -17,6 +17,7 @@ pub inline fn squeeze_words(page: [u8], selected: Plane, edit output: [u8]) {
 
   var end = output.size, first = plane_size
   while end > tags_size {
+    // No claim needs this, but it keeps guards out of the loop.
     invariant end <= output.size and first <= plane_size
     decreases first
 
@@ -42,6 +43,7 @@ pub inline fn squeeze_shorts(edit shorts: Shorts, selected: Plane, group_count: 
 
   var count = 0
   for group in 0..group_count {
+    // The stores never get ahead of the loads, so they need no guard.
     invariant 0 <= count <= 8 * group
 
     mask = selected[group]
