@@ -6,6 +6,7 @@
 pub module
 
 import ./codec/format { blank_marker, packed_marker, stored_marker }
+import ./codec/model
 import ./codec/packer
 import ./codec/unpacker
 
@@ -110,7 +111,7 @@ spec fn is_one_page(bytes: [u8]) -> Bool {
   match bytes.first() {
     some(0) => bytes.size == 1
     some(1) => bytes.size == 4097
-    some(2) => unpacker.packed_size(bytes[1..]) == bytes.size - 1
+    some(2) => model.is_whole(bytes[1..])
     else => false
   }
 }

@@ -23,6 +23,9 @@
 //   positions  4 bits each
 //   low bits   10 bits each
 
+import ./model { rank }
+import ./planes
+
 pub const page_size = 4096
 pub const words_per_page = page_size / 4
 pub const dictionary_size = 16
@@ -41,38 +44,79 @@ pub const tags_size = 2 * plane_size
 
 // Multiplies by 2^32 over the golden ratio and keeps the top four bits, which sends neighboring
 // kilobytes of a heap to different positions.
-pub inline fn position_of(word: u32) -> u8 { u8(((word >> low_bit_count) *% 0x9e37_79b1) >> 28) }
+pub inline fn position_of(word: u32) -> u8 {
+  claim result == model.hash(word)
+
+  u8(((word >> low_bit_count) *% 0x9e37_79b1) >> 28)
+}
 
 // A plane has one bit for each word of a page.
 pub type Plane = [u8; plane_size]
 
 pub const blank_plane: Plane = [0; plane_size]
 
+type BlockOffset = Int where 0 <= it <= plane_size - 8
+
 // Makes a plane eight bytes at a time. `bits_at` is given the offset of each eight.
-pub inline fn plane_of(bits_at: fn(Int) -> u64) -> Plane {
+pub inline fn plane_of(bits_at: fn(BlockOffset) -> u64) -> Plane {
+  claim every at in 0..plane_size { result[at] == byte_of(bits_at(at / 8 * 8), at % 8) }
+
   var plane = blank_plane
-  for block in 0..blocks_per_page { plane.store_le64(8 * block, bits_at(8 * block)) }
+  for block in 0..blocks_per_page {
+    invariant every at in 0..8 * block { plane[at] == byte_of(bits_at(at / 8 * 8), at % 8) }
+
+    plane.store_le64(8 * block, bits_at(8 * block))
+  }
+
   plane
 }
 
 pub inline fn count_ones(plane: Plane) -> Size {
+  claim result == rank(plane, words_per_page)
+
   var count = 0
-  for block in 0..blocks_per_page { count += plane.load_le64(8 * block).count_ones() }
+  for block in 0..blocks_per_page {
+    invariant count == rank(plane, words_per_block * block)
+
+    proof planes.mask_of_64(plane, 8 * block)
+    count += plane.load_le64(8 * block).count_ones()
+  }
+
   count
 }
 
 pub data Tags { matches: Plane, differs: Plane }
 
 pub inline fn Tags.new_words(self) -> Plane {
-  plane_of(at => @differs.load_le64(at) & ~@matches.load_le64(at))
+  claim result == model.new_plane(@matches, @differs)
+
+  plane = plane_of(at => @differs.load_le64(at) & ~@matches.load_le64(at))
+  prove every at in 0..plane_size { plane[at] == @differs[at] & ~@matches[at] } by {
+    planes.combined_bytes(@differs, @matches, at)
+  }
+
+  plane
 }
 
 pub inline fn Tags.partial_words(self) -> Plane {
-  plane_of(at => @differs.load_le64(at) & @matches.load_le64(at))
+  claim result == model.partial_plane(@matches, @differs)
+
+  plane = plane_of(at => @differs.load_le64(at) & @matches.load_le64(at))
+  prove every at in 0..plane_size { plane[at] == @differs[at] & @matches[at] } by {
+    planes.combined_bytes(@differs, @matches, at)
+  }
+
+  plane
+}
+
+// Whether these are the tags that a packed page begins with.
+pub spec fn Tags.are_in(self, packed: [u8]) -> Bool {
+  @matches == model.matches_in(packed) and @differs == model.differs_in(packed)
 }
 
 pub inline fn Tags.read(packed: [u8]) -> Tags {
   require packed.size >= tags_size
+  claim result.are_in(packed)
 
   Tags {
     matches: plane_of(at => packed.load_le64(at)),
@@ -82,6 +126,7 @@ pub inline fn Tags.read(packed: [u8]) -> Tags {
 
 pub inline fn Tags.write(self, edit packed: [u8]) {
   require packed.size >= tags_size
+  claim @are_in(packed) and packed[tags_size..] == (old packed)[tags_size..]
 
   packed[..plane_size].copy_from(@matches)
   packed[plane_size..tags_size].copy_from(@differs)
@@ -91,6 +136,13 @@ pub inline fn Tags.write(self, edit packed: [u8]) {
 pub data Layout { positions_start: Size, low_bits_start: Size, size: Size }
 
 pub inline fn Tags.layout(self) -> Layout {
+  spec new_count = rank(model.new_plane(@matches, @differs), words_per_page)
+  spec partial_count = rank(model.partial_plane(@matches, @differs), words_per_page)
+
+  claim result.positions_start == tags_size + 4 * new_count
+  claim result.low_bits_start == result.positions_start + (rank(@matches, words_per_page) + 1) / 2
+  claim result.size == result.low_bits_start + (low_bit_count * partial_count + 7) / 8
+
   positions_start = tags_size + 4 * count_ones(@new_words())
   low_bits_start = positions_start + (count_ones(@matches) + 1) / 2
   size = low_bits_start + (low_bit_count * count_ones(@partial_words()) + 7) / 8

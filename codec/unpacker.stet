@@ -8,6 +8,7 @@ import ./format {
   tags_size, words_per_page,
 }
 import ./links { Positions, follow, pairs_per_page }
+import ./model
 import ./rows {
   Row, blend, load_bytes, load_row, pick, row_of, row_size, store_bytes, store_row, words_per_row,
 }
@@ -15,6 +16,9 @@ import ./spread { Counted, merge_bytes, spread_words }
 
 // Returns the size of the packed page that `packed` begins with, or none if its tags are cut short.
 pub simd fn packed_size(packed: [u8]) -> Size? {
+  claim (result is none) == (packed.size < tags_size)
+  claim if result is some(size) { size == model.low_bits_end(packed) }
+
   if packed.size < tags_size { return none }
   Tags.read(packed).layout().size
 }
