@@ -23,7 +23,7 @@
 //   positions  4 bits each
 //   low bits   10 bits each
 
-import ./model { rank }
+import ./model { is_set, rank }
 import ./planes
 
 pub const page_size = 4096
@@ -69,6 +69,18 @@ pub inline fn plane_of(bits_at: fn(BlockOffset) -> u64) -> Plane {
   }
 
   plane
+}
+
+// Sets the bits of one block's words.
+pub inline fn put_block(edit plane: Plane, block: Int, mask: u64) {
+  require 0 <= block < blocks_per_page
+  claim every i in 0..words_per_page {
+    is_set(plane, i) == if i / 64 == block { has_bit(mask, i % 64) } else { is_set(old plane, i) }
+  }
+
+  plane.store_le64(8 * block, mask)
+  prove plane.load_le64(8 * block) == mask
+  proof planes.mask_of_64(plane, 8 * block)
 }
 
 pub inline fn count_ones(plane: Plane) -> Size {

@@ -8,23 +8,19 @@ test "the links are what a dictionary of links gives" (seed: Int) {
   positions.used.copy_from(rng.bytes(positions.used.size))
   positions.fill_planes()
 
-  var rows_seen = 0
   for pair in 0..pairs_per_page {
-    positions.link_pair(pair, (row, row_positions, links) => {
-      expect row == rows_seen
-      rows_seen += 1
-
+    for half in 0..2 {
+      row = 2 * pair + half
+      links = positions.links(positions.users(pair), pair, half)
       var dictionary = row_of(p => u32(16 + p))
       for k in 0..16 {
         i = 16 * row + k
         position = positions.bytes[i]
-        expect row_positions[k] == position and links.found[k] == dictionary[position]
+        expect links.positions[k] == position and links.found[k] == dictionary[position]
         if (positions.used[i / 8] >> (i % 8)) & 1 == 1 { dictionary[position] = u32(15 - k) }
       }
 
       expect links.left == dictionary
-    })
+    }
   }
-
-  expect rows_seen == 64
 }

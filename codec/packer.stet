@@ -62,7 +62,10 @@ inline fn tag_words(page: [u8], positions: Positions, edit matches: Shorts, outp
     page.prefetch(page_size + 2 * row_size * pair + row_size)
     output.prefetch(row_size * pair)
 
-    positions.link_pair(pair, (row, row_positions, row_links) => {
+    users = positions.users(pair)
+    for half in 0..2 {
+      row = 2 * pair + half
+      row_links = positions.links(users, pair, half)
       words = load_row(page, row_size * row)
       entries = follow(row_links.found, words, dictionary)
       dictionary = follow(row_links.left, words, dictionary)
@@ -70,11 +73,11 @@ inline fn tag_words(page: [u8], positions: Positions, edit matches: Shorts, outp
       changes = row_of(k => words[k] ^ entries[k])
       near.store_le16(2 * row, masks.bitmask_x16(k => changes[k] < 1 << low_bit_count))
       unequal.store_le16(2 * row, masks.bitmask_x16(k => changes[k] != 0))
-      kept = row_of(k => (changes[k] <<% 4) | row_positions[k])
+      kept = row_of(k => (changes[k] <<% 4) | row_links.positions[k])
       for k in 0..words_per_row {
         matches.store_le16(2 * (words_per_row * row + k), u16.wrap(kept[k]))
       }
-    })
+    }
 
     pair += 1
   }

@@ -11,13 +11,24 @@ pub const row_size = 4 * words_per_row
 pub type Row = [u32; words_per_row]
 pub type ByteRow = [u8; row_size]
 
+// Whether the bytes outside a range are as they were.
+pub spec fn only_changes(before: [u8], after: [u8], from: Int, to: Int) -> Bool {
+  after.size == before.size and every at in 0..after.size {
+    if at < from or at >= to { after[at] == before[at] }
+  }
+}
+
 pub inline fn row_of(lane: fn(Lane16) -> u32) -> Row {
+  claim every k in 0..words_per_row { result[k] == lane(k) }
+
   var row = [u32(0); words_per_row]
   for k in 0..words_per_row { row[k] = lane(k) }
   row
 }
 
 pub inline fn byte_row_of(lane: fn(Lane64) -> u8) -> ByteRow {
+  claim every k in 0..row_size { result[k] == lane(k) }
+
   var row = [u8(0); row_size]
   for k in 0..row_size { row[k] = lane(k) }
   row
@@ -25,40 +36,59 @@ pub inline fn byte_row_of(lane: fn(Lane64) -> u8) -> ByteRow {
 
 pub inline fn load_row(bytes: [u8], at: Int) -> Row {
   require 0 <= at <= bytes.size - row_size
+  claim every k in 0..words_per_row { result[k] == bytes.load_le32(at + 4 * k) }
 
-  row_of(k => bytes.load_le32(at + 4 * k))
+  var row = [u32(0); words_per_row]
+  for k in 0..words_per_row { row[k] = bytes.load_le32(at + 4 * k) }
+  row
 }
 
 pub inline fn store_row(edit bytes: [u8], at: Int, row: Row) {
   require 0 <= at <= bytes.size - row_size
+  claim every k in 0..words_per_row { bytes.load_le32(at + 4 * k) == row[k] }
+  claim only_changes(old bytes, bytes, at, at + row_size)
 
   for k in 0..words_per_row { bytes.store_le32(at + 4 * k, row[k]) }
 }
 
 pub inline fn load_bytes(bytes: [u8], at: Int) -> ByteRow {
   require 0 <= at <= bytes.size - row_size
+  claim every k in 0..row_size { result[k] == bytes[at + k] }
 
-  byte_row_of(k => bytes[at + k])
+  var row = [u8(0); row_size]
+  for k in 0..row_size { row[k] = bytes[at + k] }
+  row
 }
 
 pub inline fn store_bytes<n>(edit bytes: [u8], at: Int, row: [u8; n]) {
   require 0 <= at <= bytes.size - n
+  claim every i in at..at + n { bytes[i] == row[i - at] }
+  claim only_changes(old bytes, bytes, at, at + n)
 
   for k in 0..n { bytes[at + k] = row[k] }
 }
 
 // Takes each word from `if_set` where its bit of the mask is set, and otherwise from `if_clear`.
 pub inline fn blend(mask: u16, if_set: Row, if_clear: Row) -> Row {
+  claim every k in 0..16 {
+    result[k] == if has_bit(mask, k) { if_set[k] } else { if_clear[k] }
+  }
+
   row_of(k => if (mask >> k) & 1 != 0 { if_set[k] } else { if_clear[k] })
 }
 
 pub inline fn blend_bytes(mask: u64, if_set: ByteRow, if_clear: ByteRow) -> ByteRow {
+  claim every k in 0..64 {
+    result[k] == if has_bit(mask, k) { if_set[k] } else { if_clear[k] }
+  }
+
   byte_row_of(k => if (mask >> k) & 1 != 0 { if_set[k] } else { if_clear[k] })
 }
 
 // Returns the item that each index names.
 pub inline fn pick<n>(items: [u32; n], indexes: [u32; n]) -> [u32; n] {
   require n.is_power_of_two()
+  claim every k in 0..n { result[k] == items[Int(indexes[k] & u32(n - 1))] }
 
   var picked = [u32(0); n]
   for k in 0..n { picked[k] = items[Int(indexes[k] & u32(n - 1))] }
@@ -67,6 +97,7 @@ pub inline fn pick<n>(items: [u32; n], indexes: [u32; n]) -> [u32; n] {
 
 pub inline fn pick_bytes<n>(items: [u8; n], indexes: [u8; n]) -> [u8; n] {
   require n.is_power_of_two(), n <= row_size
+  claim every k in 0..n { result[k] == items[Int(indexes[k] & u8(n - 1))] }
 
   var picked = [u8(0); n]
   for k in 0..n { picked[k] = items[Int(indexes[k] & u8(n - 1))] }

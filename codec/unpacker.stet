@@ -83,8 +83,10 @@ inline fn replay_dictionary(packed: [u8], tags: Tags, positions: Positions, edit
     // Compressed pages tend to lie end to end, and be restored in order.
     packed.prefetch(packed.size + row_size * pair)
 
-    positions.link_pair(pair, (row, row_positions, row_links) => {
-      half = row - 2 * pair
+    users = positions.users(pair)
+    for half in 0..2 {
+      row = 2 * pair + half
+      row_links = positions.links(users, pair, half)
       new_end += 4 * new_words.load_le16(2 * row).count_ones()
       low_bits_end += 4 * partial_words.load_le16(2 * row).count_ones()
       if_new = spread_words(load_row(packed, new_end - row_size), new_words, pair, half, 0)
@@ -93,7 +95,7 @@ inline fn replay_dictionary(packed: [u8], tags: Tags, positions: Positions, edit
 
       // This is right for each word but those that matched an earlier word of the same row.
       matches = tags.matches.load_le16(2 * row)
-      bases = blend(matches, pick(dictionary, row_positions), if_new)
+      bases = blend(matches, pick(dictionary, row_links.positions), if_new)
       starts = row_of(k => bases[k] ^ (changes[k] >> 4))
 
       chains = resolve_chains(matches, row_links.found, changes)
@@ -101,7 +103,7 @@ inline fn replay_dictionary(packed: [u8], tags: Tags, positions: Positions, edit
       words = row_of(k => firsts[k] ^ (chains[k] >> 4))
       dictionary = follow(row_links.left, words, dictionary)
       store_row(edit page, row_size * row, words)
-    })
+    }
 
     pair += 1
   }
