@@ -9,7 +9,7 @@ import ./rows {
   ByteRow, Row, byte_row_of, load_bytes, load_row, pick_bytes, row_of, row_size, store_bytes,
   store_row,
 }
-import ./squeeze { Shorts }
+import ./shorts { Shorts }
 
 const max_nibble_bytes = words_per_page / 2
 const max_ten_bit_bytes = words_per_page / 4 * 5

@@ -1,6 +1,6 @@
 import random
 import ../tests/plain
-import ./squeeze { no_shorts }
+import ./shorts { no_shorts }
 
 fn random_numbers(count: Size, width: Int) -> List<Int> {
   var rng = random.new(count)

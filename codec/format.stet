@@ -39,6 +39,9 @@ pub const packed_marker: u8 = 2
 pub const words_per_block = 64
 pub const blocks_per_page = words_per_page / words_per_block
 
+// A row is 16 words, so that they fill a vector.
+pub const rows_per_page = words_per_page / 16
+
 pub const plane_size = words_per_page / 8
 pub const tags_size = 2 * plane_size
 
@@ -83,6 +86,31 @@ pub inline fn put_block(edit plane: Plane, block: Int, mask: u64) {
   proof planes.mask_of_64(plane, 8 * block)
 }
 
+// Sets the bits of one row's words.
+pub inline fn put_row(edit plane: Plane, row: Int, mask: u16) {
+  require 0 <= row < rows_per_page
+  claim every i in 0..words_per_page {
+    is_set(plane, i) == if i / 16 == row { has_bit(mask, i % 16) } else { is_set(old plane, i) }
+  }
+
+  plane.store_le16(2 * row, mask)
+  prove plane.load_le16(2 * row) == mask
+  proof planes.mask_of_16(plane, 2 * row)
+}
+
+// Returns the words that are in both planes.
+pub inline fn both(a: Plane, b: Plane) -> Plane {
+  claim every at in 0..plane_size { result[at] == a[at] & b[at] }
+  claim every i in 0..words_per_page { is_set(result, i) == (is_set(a, i) and is_set(b, i)) }
+
+  plane = plane_of(at => a.load_le64(at) & b.load_le64(at))
+  prove every at in 0..plane_size { plane[at] == a[at] & b[at] } by {
+    planes.combined_bytes(a, b, at)
+  }
+
+  plane
+}
+
 pub inline fn count_ones(plane: Plane) -> Size {
   claim result == rank(plane, words_per_page)
 
@@ -113,12 +141,7 @@ pub inline fn Tags.new_words(self) -> Plane {
 pub inline fn Tags.partial_words(self) -> Plane {
   claim result == model.partial_plane(@matches, @differs)
 
-  plane = plane_of(at => @differs.load_le64(at) & @matches.load_le64(at))
-  prove every at in 0..plane_size { plane[at] == @differs[at] & @matches[at] } by {
-    planes.combined_bytes(@differs, @matches, at)
-  }
-
-  plane
+  both(@differs, @matches)
 }
 
 // Whether these are the tags that a packed page begins with.

@@ -4,11 +4,7 @@
 
 import ./format { Plane, page_size, plane_size, tags_size, words_per_page }
 import ./rows { pick, pick_bytes, row_size, store_bytes }
-
-// Up to 1,024 little-endian numbers of 16 bits, with room for a row after them.
-pub type Shorts = [u8; 2 * words_per_page + row_size]
-
-pub const no_shorts: Shorts = [0; 2 * words_per_page + row_size]
+import ./shorts { Shorts }
 
 // `output` is the place for the tags and then exactly the selected words. This goes backward, so
 // that what it stores beyond the words lands in the tags' place.
@@ -38,7 +34,7 @@ pub inline fn squeeze_words(page: [u8], selected: Plane, edit output: [u8]) {
 
 // Keeps those of the first 8 * `group_count` numbers that are selected, and puts a row of zeros
 // after them. It returns how many it kept.
-pub inline fn squeeze_shorts(edit shorts: Shorts, selected: Plane, group_count: Size) -> Size {
+pub inline fn squeeze_shorts(edit numbers: Shorts, selected: Plane, group_count: Size) -> Size {
   require group_count <= plane_size
 
   var count = 0
@@ -48,13 +44,13 @@ pub inline fn squeeze_shorts(edit shorts: Shorts, selected: Plane, group_count: 
 
     mask = selected[group]
     var bytes = [u8(0); 16], order = [u8(0); 16]
-    for k in 0..16 { bytes[k] = shorts[16 * group + k] }
+    for k in 0..16 { bytes[k] = numbers[16 * group + k] }
     for k in 0..16 { order[k] = to_front[16 * Int(mask) + k] }
-    store_bytes(edit shorts, 2 * count, pick_bytes(bytes, order))
+    store_bytes(edit numbers, 2 * count, pick_bytes(bytes, order))
     count += mask.count_ones()
   }
 
-  store_bytes(edit shorts, 2 * count, [u8(0); row_size])
+  store_bytes(edit numbers, 2 * count, [u8(0); row_size])
   count
 }
 

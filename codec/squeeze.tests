@@ -1,4 +1,5 @@
 import ../tests/pages { noise_page }
+import ./shorts { no_shorts }
 
 // The planes from 0 and from 128 have every mask between them.
 fn plane_from(first_mask: Int) -> Plane {
