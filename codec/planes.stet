@@ -31,6 +31,11 @@ pub proof fn mask_counts(mask: u64, width: Int, plane: [u8], first: Int, k: Int)
   if k > 0 { mask_counts(mask, width, plane, first, k - 1) }
 }
 
+pub proof fn ones_below(mask: u8, k: Int) {
+  require 0 <= k < 8
+  claim (mask & ((u8(1) << k) - 1)).count_ones() == count_ones(mask, k) by { cases k }
+}
+
 pub proof fn mask_of_8(plane: [u8], at: Int) {
   require 0 <= at < plane.size
   claim is_mask_of(plane[at], 8, plane, 8 * at)
