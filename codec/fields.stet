@@ -4,12 +4,15 @@
 // padding. Unpacking goes backward, so that the last row is filled out with the bytes before the
 // section, which a packed page always has. It may write anything in the row before its numbers.
 
+part proofs/fields
+
 import ./format { page_size, words_per_page }
+import ./model { byte_at, nibble_at, ten_bits_at }
 import ./rows {
-  ByteRow, Row, byte_row_of, load_bytes, load_row, pick_bytes, row_of, row_size, store_bytes,
-  store_row,
+  ByteRow, Row, byte_row_of, load_bytes, load_row, only_changes, pick_bytes, row_of, row_size,
+  store_bytes, store_row,
 }
-import ./shorts { Shorts }
+import ./shorts { Shorts, short_at }
 
 const max_nibble_bytes = words_per_page / 2
 const max_ten_bit_bytes = words_per_page / 4 * 5
@@ -17,15 +20,27 @@ const max_ten_bit_bytes = words_per_page / 4 * 5
 // Packs the lowest four bits of as many numbers as `packed` has room for.
 pub inline fn pack_nibbles(numbers: Shorts, edit packed: [u8]) {
   require packed.size <= max_nibble_bytes
+  claim every j in 0..2 * packed.size { nibble_at(packed, j) == short_at(numbers, j) & 15 }
 
   var bytes = [u8(0); max_nibble_bytes]
   for row in 0..(packed.size + 15) / 16 {
+    invariant every at in 0..16 * row { byte_at(bytes, at) == nibble_pair(numbers, at) }
+
     pairs = load_row(numbers, row_size * row)
     joined = row_of(k => (pairs[k] & 0x0f) | ((pairs[k] >> 12) & 0xf0))
-    for k in 0..16 { bytes[16 * row + k] = u8.wrap(joined[k]) }
+    prove every k in 0..16 { u8.wrap(joined[k]) == nibble_pair(numbers, 16 * row + k) }
+    for k in 0..16 {
+      invariant every at in 0..16 * row + k { byte_at(bytes, at) == nibble_pair(numbers, at) }
+
+      bytes[16 * row + k] = u8.wrap(joined[k])
+    }
   }
 
   packed.copy_from(bytes[..packed.size])
+  prove every j in 0..2 * packed.size { nibble_at(packed, j) == short_at(numbers, j) & 15 } by {
+    prove byte_at(packed, j / 2) == nibble_pair(numbers, j / 2)
+    cases j % 2
+  }
 }
 
 // Unpacks the last `size` bytes of `packed`, so that each nibble is a byte at the end of `nibbles`.
@@ -43,36 +58,77 @@ pub inline fn unpack_nibbles(packed: [u8], size: Size, edit nibbles: [u8]) {
   }
 }
 
+// Bits 4 to 13 of a number.
+pub spec fn ten_bits_of(numbers: [u8], j: Int) -> u32 { (u32(short_at(numbers, j)) >> 4) & 1023 }
+
 // Packs bits 4 to 13 of as many numbers as `packed` has room for, and overwrites the numbers.
 pub inline fn pack_ten_bits(edit numbers: Shorts, edit packed: [u8]) {
   require packed.size <= max_ten_bit_bytes
+  claim every j in 0..words_per_page + 1 {
+    if 10 * j + 10 <= 8 * packed.size or ten_bits_of(old numbers, j) == 0 {
+      ten_bits_at(packed, j) == ten_bits_of(old numbers, j)
+    }
+  }
 
   for row in 0..(packed.size + 39) / 40 {
-    var groups = [u64(0); 8], bytes = [u8(0); row_size]
-    for k in 0..8 {
-      groups[k] = close_gaps(numbers.load_le64(row_size * row + 8 * k) >> 4)
+    invariant only_changes(old numbers, numbers, 0, row_size * row)
+    invariant every at in 0..40 * row { byte_at(numbers, at) == packed_byte(old numbers, at) }
+
+    bytes = close_row(numbers, row)
+    prove every k in 0..40 { bytes[k] == packed_byte(old numbers, 40 * row + k) } by {
+      same_packed_byte(old numbers, numbers, row, 40 * row + k)
     }
 
-    for k in 0..8 { bytes.store_le64(8 * k, groups[k]) }
-    store_bytes(edit numbers, 40 * row, pick_bytes(bytes, five_of_each_eight))
+    store_bytes(edit numbers, 40 * row, bytes)
   }
 
   packed.copy_from(numbers[..packed.size])
+  prove every j in 0..words_per_page + 1 {
+    if 10 * j + 10 <= 8 * packed.size or ten_bits_of(old numbers, j) == 0 {
+      ten_bits_at(packed, j) == ten_bits_of(old numbers, j)
+    }
+  } by {
+    number_reads_back(old numbers, packed, j)
+  }
+}
+
+// Returns a row whose first 40 bytes hold 32 numbers.
+inline fn close_row(numbers: Shorts, row: Int) -> ByteRow {
+  require 0 <= row < 32
+  claim every k in 0..40 { result[k] == packed_byte(numbers, 40 * row + k) }
+
+  var groups = [u64(0); 8], bytes = [u8(0); row_size]
+  for k in 0..8 {
+    invariant every j in 0..k { groups[j] == group_of(numbers, 8 * row + j) }
+
+    proof four_shorts(numbers, 8 * row + k)
+    groups[k] = close_gaps(numbers.load_le64(row_size * row + 8 * k) >> 4)
+  }
+
+  for k in 0..8 {
+    invariant every at in 0..8 * k { bytes[at] == byte_of(groups[at / 8], at % 8) }
+
+    bytes.store_le64(8 * k, groups[k])
+  }
+
+  packed = pick_bytes(bytes, five_of_each_eight)
+  prove every k in 0..40 { packed[k] == packed_byte(numbers, 40 * row + k) } by {
+    prove five_of_each_eight[k] == k / 5 * 8 + k % 5 by { cases k }
+    prove packed[k] == bytes[k / 5 * 8 + k % 5]
+    prove packed[k] == byte_of(groups[k / 5], k % 5)
+  }
+
+  packed
 }
 
 const five_of_each_eight: ByteRow = byte_row_of(k => u8(if k < 40 { k / 5 * 8 + k % 5 } else { 0 }))
 
 // Moves the low 10 bits of each 16-bit quarter together, into the low 40 bits.
 inline fn close_gaps(spread: u64) -> u64 {
-  claim open_gaps(result) == spread & 0x03ff_03ff_03ff_03ff by bits
+  claim result == closed(spread) by bits
 
   pairs = (spread & 0x0000_03ff_0000_03ff) | ((spread >> 6) & 0x000f_fc00_000f_fc00)
   (pairs & 0x00_000f_ffff) | ((pairs >> 12) & 0xff_fff0_0000)
-}
-
-spec fn open_gaps(group: u64) -> u64 {
-  pairs = (group & 0x00_000f_ffff) | ((group & 0xff_fff0_0000) << 12)
-  (pairs & 0x0000_03ff_0000_03ff) | ((pairs & 0x000f_fc00_000f_fc00) << 6)
 }
 
 // Unpacks the `count` numbers that `packed` ends with, so that each is bits 4 to 13 of a word at

@@ -86,6 +86,18 @@ pub inline fn put_block(edit plane: Plane, block: Int, mask: u64) {
   proof planes.mask_of_64(plane, 8 * block)
 }
 
+// Sets the bits of two rows' words.
+pub inline fn put_pair(edit plane: Plane, pair: Int, mask: u32) {
+  require 0 <= pair < rows_per_page / 2
+  claim every i in 0..words_per_page {
+    is_set(plane, i) == if i / 32 == pair { has_bit(mask, i % 32) } else { is_set(old plane, i) }
+  }
+
+  plane.store_le32(4 * pair, mask)
+  prove plane.load_le32(4 * pair) == mask
+  proof planes.mask_of_32(plane, 4 * pair)
+}
+
 // Sets the bits of one row's words.
 pub inline fn put_row(edit plane: Plane, row: Int, mask: u16) {
   require 0 <= row < rows_per_page

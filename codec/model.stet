@@ -123,6 +123,26 @@ pub spec fn does_differ(page: [u8], i: Int) -> Bool {
   word_at(page, i) != 0 and change_at(page, i) != 0
 }
 
+// How many of the first `count` words have each kind of tag.
+pub spec fn new_count(page: [u8], count: Int) -> Int {
+  range_list(0, count).count(i => does_differ(page, i) and not does_match(page, i))
+}
+
+pub spec fn match_count(page: [u8], count: Int) -> Int {
+  range_list(0, count).count(i => does_match(page, i))
+}
+
+pub spec fn partial_count(page: [u8], count: Int) -> Int {
+  range_list(0, count).count(i => does_differ(page, i) and does_match(page, i))
+}
+
+pub spec fn size_when_packed(page: [u8]) -> Int {
+  256
+    + 4 * new_count(page, 1024)
+    + (4 * match_count(page, 1024) + 7) / 8
+    + (10 * partial_count(page, 1024) + 7) / 8
+}
+
 pub spec fn has_tags(page: [u8], matches: [u8], differs: [u8]) -> Bool {
   every i in 0..1024 {
     is_set(matches, i) == does_match(page, i) and is_set(differs, i) == does_differ(page, i)

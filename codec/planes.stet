@@ -1,6 +1,6 @@
 // Lemmas about planes, which the code reads as masks of 8, 16, 32 or 64 bits.
 
-import ./model { is_set, rank }
+import ./model { is_set, new_plane, partial_plane, rank }
 
 pub proof fn rank_grows(plane: [u8], from: Int, to: Int) {
   require 0 <= from <= to
@@ -8,6 +8,14 @@ pub proof fn rank_grows(plane: [u8], from: Int, to: Int) {
   claim rank(plane, from) <= rank(plane, to) <= rank(plane, from) + (to - from)
 
   if from < to { rank_grows(plane, from, to - 1) }
+}
+
+pub proof fn none_between(plane: [u8], from: Int, to: Int) {
+  require 0 <= from <= to, every i in from..to { not is_set(plane, i) }
+  decreases to
+  claim rank(plane, to) == rank(plane, from)
+
+  if from < to { none_between(plane, from, to - 1) }
 }
 
 // A selected word's place is inside its section, and before the places of later words.
@@ -110,4 +118,10 @@ proof fn combined_byte(x: u64, y: u64, k: Int) {
   claim byte_of(x & y, k) == byte_of(x, k) & byte_of(y, k) by bits
   claim byte_of(x & ~y, k) == byte_of(x, k) & ~byte_of(y, k) by bits
   claim byte_of(x | y, k) == byte_of(x, k) | byte_of(y, k) by bits
+}
+
+pub proof fn follow_tags(matches: [u8], differs: [u8], i: Int) {
+  require 0 <= i < 1024
+  claim is_set(new_plane(matches, differs), i) == (is_set(differs, i) and not is_set(matches, i))
+  claim is_set(partial_plane(matches, differs), i) == (is_set(differs, i) and is_set(matches, i))
 }

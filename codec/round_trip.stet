@@ -5,6 +5,7 @@ import ./model {
   low_bits_at, matches_in, new_in, new_plane, new_word_at, packing_entry, partial_in, partial_plane,
   position_at, unpacked_word, unpacking_entry, word_at, word_from,
 }
+import ./planes
 
 pub proof fn unpacking_undoes_packing(page: [u8], packed: [u8], restored: [u8]) {
   require page.size == 4096, is_packing(page, packed), is_unpacking(packed, restored)
@@ -35,17 +36,11 @@ proof fn word_comes_back(page: [u8], packed: [u8], i: Int) {
   claim position_at(packed, i) == hash(word_at(page, i))
   claim word_from(packed, i, packing_entry(page, i, hash(word_at(page, i)))) == word_at(page, i)
 
-  planes_follow_tags(matches_in(packed), differs_in(packed), i)
+  planes.follow_tags(matches_in(packed), differs_in(packed), i)
   prove is_set(matches_in(packed), i) == does_match(page, i)
   prove is_set(differs_in(packed), i) == does_differ(page, i)
   prove if does_match(page, i) { low_bits_at(packed, i) == change_at(page, i) }
   prove if not does_match(page, i) { new_word_at(packed, i) == word_at(page, i) }
-}
-
-pub proof fn planes_follow_tags(matches: [u8], differs: [u8], i: Int) {
-  require 0 <= i < 1024
-  claim is_set(new_plane(matches, differs), i) == (is_set(differs, i) and not is_set(matches, i))
-  claim is_set(partial_plane(matches, differs), i) == (is_set(differs, i) and is_set(matches, i))
 }
 
 pub proof fn same_words(a: [u8], b: [u8]) {

@@ -1,0 +1,71 @@
+part of fields
+
+spec fn nibble_pair(numbers: [u8], at: Int) -> u8 {
+  (byte_at(numbers, 4 * at) & 15) | (byte_at(numbers, 4 * at + 2) <<% 4)
+}
+
+// Four numbers of 10 bits are a group, which takes five bytes.
+spec fn joined(a: u32, b: u32, c: u32, d: u32) -> u64 {
+  u64(a & 1023) | (u64(b & 1023) << 10) | (u64(c & 1023) << 20) | (u64(d & 1023) << 30)
+}
+
+spec fn closed(spread: u64) -> u64 {
+  joined(u32.wrap(spread), u32.wrap(spread >> 16), u32.wrap(spread >> 32), u32.wrap(spread >> 48))
+}
+
+spec fn group_of(numbers: [u8], group: Int) -> u64 {
+  joined(
+    ten_bits_of(numbers, 4 * group),
+    ten_bits_of(numbers, 4 * group + 1),
+    ten_bits_of(numbers, 4 * group + 2),
+    ten_bits_of(numbers, 4 * group + 3),
+  )
+}
+
+spec fn packed_byte(numbers: [u8], at: Int) -> u8 {
+  if at < 0 { 0 } else { byte_of(group_of(numbers, at / 5), at % 5) }
+}
+
+proof fn four_shorts(numbers: [u8], group: Int) {
+  require 0 <= group, 8 * group + 8 <= numbers.size
+  claim closed(numbers.load_le64(8 * group) >> 4) == group_of(numbers, group)
+
+  four = numbers.load_le64(8 * group)
+  prove u16.wrap(four) == short_at(numbers, 4 * group)
+  prove u16.wrap(four >> 16) == short_at(numbers, 4 * group + 1)
+  prove u16.wrap(four >> 32) == short_at(numbers, 4 * group + 2)
+  prove u16.wrap(four >> 48) == short_at(numbers, 4 * group + 3)
+}
+
+proof fn same_packed_byte(before: [u8], after: [u8], row: Int, at: Int) {
+  require only_changes(before, after, 0, 64 * row), at >= 40 * row, row >= 0
+  claim packed_byte(after, at) == packed_byte(before, at)
+
+  prove every j in 4 * (at / 5)..4 * (at / 5) + 4 { short_at(after, j) == short_at(before, j) }
+}
+
+// A number that's zero may run past the section's end, as the padding does.
+proof fn number_reads_back(numbers: [u8], packed: [u8], j: Int) {
+  require every at in 0..packed.size { packed[at] == packed_byte(numbers, at) }
+  require j >= 0, 10 * j + 10 <= 8 * packed.size or ten_bits_of(numbers, j) == 0
+  claim ten_bits_at(packed, j) == ten_bits_of(numbers, j)
+
+  group = group_of(numbers, j / 4)
+  at = 10 * j / 8
+  prove at == 5 * (j / 4) + j % 4 and 10 * j % 8 == 2 * (j % 4)
+  prove byte_at(packed, at) == if at < packed.size { byte_of(group, j % 4) } else { 0 }
+  prove byte_at(packed, at + 1) == if at + 1 < packed.size { byte_of(group, j % 4 + 1) } else { 0 }
+  prove u32.wrap(group >> (10 * (j % 4))) & 1023 == ten_bits_of(numbers, j) by { cases j % 4 }
+  two_bytes_of_group(group, j % 4, byte_at(packed, at), byte_at(packed, at + 1))
+}
+
+proof fn two_bytes_of_group(group: u64, k: Int, low: u8, high: u8) {
+  require 0 <= k < 4
+
+  spec number = u32.wrap(group >> (10 * k)) & 1023
+
+  require low == byte_of(group, k) or (low == 0 and number == 0)
+  require high == byte_of(group, k + 1) or (high == 0 and number == 0)
+
+  claim ((u32(low) | (u32(high) << 8)) >> (2 * k)) & 1023 == number by bits
+}
