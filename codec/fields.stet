@@ -7,10 +7,10 @@
 part proofs/fields
 
 import ./format { page_size, words_per_page }
-import ./model { byte_at, nibble_at, ten_bits_at }
+import ./model { byte_at, nibble_at, ten_bits_at, word_at }
 import ./rows {
   ByteRow, Row, byte_row_of, load_bytes, load_row, only_changes, pick_bytes, row_of, row_size,
-  store_bytes, store_row,
+  store_bytes, store_words,
 }
 import ./shorts { Shorts, short_at }
 
@@ -46,15 +46,49 @@ pub inline fn pack_nibbles(numbers: Shorts, edit packed: [u8]) {
 // Unpacks the last `size` bytes of `packed`, so that each nibble is a byte at the end of `nibbles`.
 pub inline fn unpack_nibbles(packed: [u8], size: Size, edit nibbles: [u8]) {
   require size + row_size <= packed.size, 2 * size + row_size <= nibbles.size
+  spec start = old nibbles.size - 2 * size
+
+  claim every j in 0..2 * size {
+    nibbles[start + j] == nibble_at(packed[packed.size - size..], j)
+  }
+
+  claim only_changes(old nibbles, nibbles, start - row_size, nibbles.size)
 
   for row in 0..(size + 31) / 32 {
-    from = packed.size - 32 * (row + 1)
-    to = nibbles.size - row_size * (row + 1)
-    var pairs = [u16(0); 32]
-    for k in 0..32 { pairs[k] = packed[from + k] }
-    for k in 0..32 {
-      nibbles.store_le16(to + 2 * k, (pairs[k] | (pairs[k] << 4)) & 0x0f0f)
+    invariant only_changes(old nibbles, nibbles, nibbles.size - row_size * row, nibbles.size)
+    invariant every at in nibbles.size - row_size * row..nibbles.size {
+      byte_at(nibbles, at) == nibble_at(packed, 2 * packed.size - nibbles.size + at)
     }
+
+    unpack_32_bytes(
+      packed,
+      packed.size - 32 * (row + 1),
+      edit nibbles,
+      nibbles.size - row_size * (row + 1),
+    )
+  }
+
+  prove every j in 0..2 * size {
+    nibbles[start + j] == nibble_at(packed[packed.size - size..], j)
+  } by {
+    prove byte_at(nibbles, start + j) == nibble_at(packed, 2 * (packed.size - size) + j)
+  }
+}
+
+inline fn unpack_32_bytes(packed: [u8], from: Int, edit nibbles: [u8], to: Int) {
+  require 0 <= from <= packed.size - 32, 0 <= to <= nibbles.size - row_size
+  claim every at in to..to + row_size { nibbles[at] == nibble_at(packed, 2 * from + at - to) }
+  claim only_changes(old nibbles, nibbles, to, to + row_size)
+
+  var pairs = [u16(0); 32]
+  for k in 0..32 { pairs[k] = packed[from + k] }
+  for k in 0..32 {
+    invariant every at in to..to + 2 * k { nibbles[at] == nibble_at(packed, 2 * from + at - to) }
+    invariant only_changes(old nibbles, nibbles, to, to + row_size)
+
+    nibbles.store_le16(to + 2 * k, (pairs[k] | (pairs[k] << 4)) & 0x0f0f)
+    prove nibbles[to + 2 * k] == nibble_at(packed, 2 * (from + k))
+    prove nibbles[to + 2 * k + 1] == nibble_at(packed, 2 * (from + k) + 1)
   }
 }
 
@@ -131,19 +165,62 @@ inline fn close_gaps(spread: u64) -> u64 {
   (pairs & 0x00_000f_ffff) | ((pairs >> 12) & 0xff_fff0_0000)
 }
 
+// What a number of 10 bits is unpacked to. The four bits below it are ones.
+pub spec fn widened(number: u32) -> u32 { (number <<% 4) | 0xf }
+
 // Unpacks the `count` numbers that `packed` ends with, so that each is bits 4 to 13 of a word at
-// the end of `page`. The four bits below it are ones.
+// the end of `page`.
 pub inline fn unpack_ten_bits(packed: [u8], count: Size, edit page: [u8]) {
   require count <= words_per_page, 10 * count / 8 + row_size <= packed.size, page.size == page_size
+  spec section = packed[packed.size - (10 * count + 7) / 8..]
+
+  claim has_numbers_from(section, count, page, words_per_page - count)
 
   padding = u32((8 - 10 * count % 8) % 8)
-  shifts = row_of(k => unpadded_shifts[k] - padding)
+  var shifts = [u32(0); 16]
+  for k in 0..16 { shifts[k] = unpadded_shifts[k] - padding }
   for row in 0..(count + 15) / 16 {
+    invariant has_numbers_from(section, count, page, words_per_page - 16 * row)
+
     bytes = load_bytes(packed, packed.size - 20 * row - row_size)
-    around = load_row(pick_bytes(bytes, four_around_each), 0)
+    around = words_around(bytes)
     numbers = row_of(k => ((around[k] >> Int(shifts[k] & 31)) & 0x3ff0) | 0xf)
-    store_row(edit page, page_size - row_size * (row + 1), numbers)
+    prove every k in 0..16 {
+      if count - 16 * (row + 1) + k >= 0 {
+        numbers[k] == widened(ten_bits_at(section, count - 16 * (row + 1) + k))
+      }
+    } by {
+      at = packed.size - 20 * row - row_size + first_byte(k)
+      prove around[k] == packed.load_le32(at)
+      prove unpadded_shifts[k] == first_bit(k) - 8 * first_byte(k) - 4 by { cases k }
+      start = packed.size - (10 * count + 7) / 8
+      number_in_word(packed, start, count - 16 * (row + 1) + k, at, shifts[k])
+    }
+
+    store_words(edit page, 63 - row, numbers)
   }
+}
+
+// Whether the page's words from the `first` on are the last of a section's `count` numbers.
+pub spec fn has_numbers_from(section: [u8], count: Int, page: [u8], first: Int) -> Bool {
+  every i in max(first, 1024 - count)..1024 {
+    word_at(page, i) == widened(ten_bits_at(section, i - (1024 - count)))
+  }
+}
+
+inline fn words_around(bytes: ByteRow) -> Row {
+  claim every k in 0..16 {
+    0 <= first_byte(k) <= 60 and result[k] == bytes.load_le32(first_byte(k))
+  }
+
+  picked = pick_bytes(bytes, four_around_each)
+  prove every k in 0..16 {
+    0 <= first_byte(k) <= 60 and picked.load_le32(4 * k) == bytes.load_le32(first_byte(k))
+  } by {
+    cases k
+  }
+
+  load_row(picked, 0)
 }
 
 // Where the kth of the 16 numbers that end a row of bytes starts, if there's no padding after them.

@@ -4,6 +4,8 @@
 // A shuffle instruction ignores the upper bits of its indexes, and the masks in `pick` say so.
 
 import masks { Lane16, Lane64 }
+import ./format { page_size, rows_per_page, words_per_page }
+import ./model { word_at }
 
 pub const words_per_row = 16
 pub const row_size = 4 * words_per_row
@@ -43,12 +45,30 @@ pub inline fn load_row(bytes: [u8], at: Int) -> Row {
   row
 }
 
-pub inline fn store_row(edit bytes: [u8], at: Int, row: Row) {
-  require 0 <= at <= bytes.size - row_size
-  claim every k in 0..words_per_row { bytes.load_le32(at + 4 * k) == row[k] }
-  claim only_changes(old bytes, bytes, at, at + row_size)
+// Overwrites one of a page's rows.
+pub inline fn store_words(edit page: [u8], row: Int, words: Row) {
+  require 0 <= row < rows_per_page, page.size == page_size
+  claim every i in 0..words_per_page {
+    word_at(page, i) == if i / 16 == row { words[i % 16] } else { word_at(old page, i) }
+  }
 
-  for k in 0..words_per_row { bytes.store_le32(at + 4 * k, row[k]) }
+  for k in 0..words_per_row {
+    invariant every i in 0..words_per_page {
+      word_at(page, i)
+        == if 16 * row <= i < 16 * row + k { words[i % 16] } else { word_at(old page, i) }
+    }
+
+    put_word(edit page, words_per_row * row + k, words[k])
+  }
+}
+
+pub inline fn put_word(edit page: [u8], i: Int, word: u32) {
+  require 0 <= i < words_per_page, page.size == page_size
+  claim every j in 0..words_per_page {
+    word_at(page, j) == if j == i { word } else { word_at(old page, j) }
+  }
+
+  page.store_le32(4 * i, word)
 }
 
 pub inline fn load_bytes(bytes: [u8], at: Int) -> ByteRow {

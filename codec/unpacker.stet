@@ -10,7 +10,7 @@ import ./format {
 import ./links { Positions, follow, pairs_per_page }
 import ./model
 import ./rows {
-  Row, blend, load_bytes, load_row, pick, row_of, row_size, store_bytes, store_row, words_per_row,
+  Row, blend, load_bytes, load_row, pick, row_of, row_size, store_bytes, store_words, words_per_row,
 }
 import ./spread { Counted, merge_bytes, spread_words }
 
@@ -102,7 +102,7 @@ inline fn replay_dictionary(packed: [u8], tags: Tags, positions: Positions, edit
       firsts = pick(starts, chains)
       words = row_of(k => firsts[k] ^ (chains[k] >> 4))
       dictionary = follow(row_links.left, words, dictionary)
-      store_row(edit page, row_size * row, words)
+      store_words(edit page, row, words)
     }
 
     pair += 1

@@ -69,3 +69,26 @@ proof fn two_bytes_of_group(group: u64, k: Int, low: u8, high: u8) {
 
   claim ((u32(low) | (u32(high) << 8)) >> (2 * k)) & 1023 == number by bits
 }
+
+// Reads a number from any four bytes that hold it, with four bits to spare below it.
+proof fn number_in_word(packed: [u8], start: Int, j: Int, at: Int, shift: u32) {
+  require 0 <= start <= packed.size, 0 <= j, 0 <= at <= packed.size - 4
+  require shift <= 18, 8 * start + 10 * j == 8 * at + shift + 4
+  claim ((packed.load_le32(at) >> Int(shift & 31)) & 0x3ff0) | 0xf
+    == widened(ten_bits_at(packed[start..], j))
+
+  word = packed.load_le32(at)
+  byte = (Int(shift) + 4) / 8
+  prove start + 10 * j / 8 == at + byte and 10 * j % 8 == (Int(shift) + 4) % 8 and shift % 2 == 0
+  prove byte_at(packed[start..], 10 * j / 8) == byte_of(word, byte) by { cases byte }
+  prove byte_at(packed[start..], 10 * j / 8 + 1) == byte_of(word, byte + 1) by { cases byte }
+  two_bytes_of_word(word, Int(shift))
+}
+
+proof fn two_bytes_of_word(word: u32, shift: Int) {
+  require 0 <= shift <= 18, shift % 2 == 0
+
+  spec both = u32(byte_of(word, (shift + 4) / 8)) | (u32(byte_of(word, (shift + 4) / 8 + 1)) << 8)
+
+  claim ((word >> shift) & 0x3ff0) | 0xf == widened((both >> ((shift + 4) % 8)) & 1023) by bits
+}
