@@ -123,6 +123,18 @@ pub inline fn both(a: Plane, b: Plane) -> Plane {
   plane
 }
 
+// Returns the words that are in either plane.
+pub inline fn either(a: Plane, b: Plane) -> Plane {
+  claim every i in 0..words_per_page { is_set(result, i) == (is_set(a, i) or is_set(b, i)) }
+
+  plane = plane_of(at => a.load_le64(at) | b.load_le64(at))
+  prove every at in 0..plane_size { plane[at] == a[at] | b[at] } by {
+    planes.combined_bytes(a, b, at)
+  }
+
+  plane
+}
+
 pub inline fn count_ones(plane: Plane) -> Size {
   claim result == rank(plane, words_per_page)
 
