@@ -6,7 +6,7 @@
 pub module
 
 import ./codec/format { blank_marker, packed_marker, stored_marker }
-import ./codec/model
+import ./codec/model { is_compressed, is_one_page, is_restored }
 import ./codec/packer
 import ./codec/unpacker
 
@@ -34,7 +34,7 @@ pub Damaged is Shown {
 pub fn compress(page: [u8]) -> List<u8> {
   require page.size == page_size
   claim result.size < page_size or result == [stored_marker] + page
-  tested claim decompress(result) == page
+  claim is_compressed(page, result)
 
   var output = [u8(0); max_compressed_size]
   size = compress_into(page, edit output)
@@ -44,7 +44,7 @@ pub fn compress(page: [u8]) -> List<u8> {
 // Returns the page that `compressed` holds.
 pub fn decompress(compressed: [u8]) -> List<u8> fails Damaged {
   claim succeeds == is_one_page(compressed)
-  claim if succeeds { result.size == page_size }
+  claim if succeeds { result.size == page_size and is_restored(compressed, result) }
   claim if succeeds and compressed[0] == stored_marker { result == compressed[1..] }
   claim terminates
 
@@ -61,6 +61,7 @@ pub fn compress_into(page: [u8], edit output: [u8]) -> Size {
   // The page shrinks, or else it's stored as it is after one byte.
   claim 1 <= result < page_size
     or (result == page_size + 1 and output[..result] == [stored_marker] + page)
+  claim is_compressed(page, output[..result])
   claim output[result..] == (old output)[result..]
   claim never allocates
 
@@ -85,7 +86,7 @@ pub fn compress_into(page: [u8], edit output: [u8]) -> Size {
 pub fn decompress_into(compressed: [u8], edit page: [u8]) fails Damaged {
   require page.size == page_size
   claim succeeds == is_one_page(compressed)
-  claim if fails { page == old page }
+  claim if succeeds { is_restored(compressed, page) } else { page == old page }
   claim if succeeds and compressed[0] == stored_marker { page == compressed[1..] }
   claim never allocates
   claim terminates
@@ -103,16 +104,6 @@ pub fn decompress_into(compressed: [u8], edit page: [u8]) fails Damaged {
     unpacker.unpack(packed, edit page)
   } else {
     fail :unknown_marker(marker)
-  }
-}
-
-// Whether the bytes are a known marker, and then exactly as many bytes as it calls for.
-spec fn is_one_page(bytes: [u8]) -> Bool {
-  match bytes.first() {
-    some(0) => bytes.size == 1
-    some(1) => bytes.size == 4097
-    some(2) => model.is_whole(bytes[1..])
-    else => false
   }
 }
 

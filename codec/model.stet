@@ -230,3 +230,42 @@ pub spec fn unpacked_word(packed: [u8], i: Int) -> u32 {
 pub spec fn is_unpacking(packed: [u8], page: [u8]) -> Bool {
   page.size == 4096 and every i in 0..1024 { word_at(page, i) == unpacked_word(packed, i) }
 }
+
+// A compressed page, with its marker.
+
+pub spec fn is_blank(page: [u8]) -> Bool {
+  every byte in page { byte == 0 }
+}
+
+pub spec fn is_compressed(page: [u8], bytes: [u8]) -> Bool {
+  if is_blank(page) {
+    bytes == [0]
+  } else if 1 + size_when_packed(page) < 4096 {
+    bytes.size == 1 + size_when_packed(page)
+      and bytes.first() == 2
+      and is_packing(page, after_marker(bytes))
+  } else {
+    bytes == [u8(1)] + page
+  }
+}
+
+spec fn after_marker(bytes: [u8]) -> [u8] { part_of(bytes, 1, bytes.size) }
+
+// Whether the bytes are a known marker, and then exactly as many bytes as it calls for.
+pub spec fn is_one_page(bytes: [u8]) -> Bool {
+  match bytes.first() {
+    some(0) => bytes.size == 1
+    some(1) => bytes.size == 4097
+    some(2) => is_whole(after_marker(bytes))
+    else => false
+  }
+}
+
+pub spec fn is_restored(bytes: [u8], page: [u8]) -> Bool {
+  match bytes.first() {
+    some(0) => page.size == 4096 and is_blank(page)
+    some(1) => page == after_marker(bytes)
+    some(2) => is_unpacking(after_marker(bytes), page)
+    else => false
+  }
+}

@@ -1,4 +1,4 @@
-// Proves of model.stet that unpacking undoes packing. Nothing here is about the code.
+// Proves of model.stet that restoring undoes compressing. Nothing here is about the code.
 
 import ./model {
   change_at, differs_in, does_differ, does_match, hash, is_packing, is_set, is_unpacking, is_used,
@@ -7,7 +7,14 @@ import ./model {
 }
 import ./planes
 
-pub proof fn unpacking_undoes_packing(page: [u8], packed: [u8], restored: [u8]) {
+pub proof fn restoring_undoes_compressing(page: [u8], bytes: [u8], restored: [u8]) {
+  require page.size == 4096, model.is_compressed(page, bytes), model.is_restored(bytes, restored)
+  claim restored == page
+
+  if bytes.first() == 2 { unpacking_undoes_packing(page, bytes[1..], restored) }
+}
+
+proof fn unpacking_undoes_packing(page: [u8], packed: [u8], restored: [u8]) {
   require page.size == 4096, is_packing(page, packed), is_unpacking(packed, restored)
   claim restored == page
 

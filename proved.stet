@@ -1,0 +1,27 @@
+// The rule that involves both directions. This file has no "pub module" line, so the package's
+// users can't import it.
+
+import ./codec/round_trip
+import ./pagepress { compress, compress_into, decompress, decompress_into }
+
+// Every page comes back byte for byte.
+pub fn comes_back(page: [u8]) -> Bool {
+  require page.size == 4096
+  claim result
+
+  compressed = compress(page)
+  restored = decompress(compressed) catch _ { return false }
+  proof round_trip.restoring_undoes_compressing(page, compressed, restored)
+  restored == page
+}
+
+// So it does in the caller's own buffers, whatever earlier pages have left in them.
+pub fn comes_back_into(page: [u8], edit output: [u8], edit restored: [u8]) -> Bool {
+  require page.size == 4096, output.size >= 4097, restored.size == 4096
+  claim result
+
+  size = compress_into(page, edit output)
+  decompress_into(output[..size], edit restored) catch _ { return false }
+  proof round_trip.restoring_undoes_compressing(page, output[..size], restored)
+  restored == page
+}
