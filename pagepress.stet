@@ -5,6 +5,11 @@
 
 pub module
 
+// Restoring is handed damaged input, so each index and sum in the package has to be proved safe.
+must not panic
+must terminate
+must be proved
+
 import ./codec/format { blank_marker, packed_marker, stored_marker }
 import ./codec/model { is_compressed, is_one_page, is_restored }
 import ./codec/packer

@@ -6,6 +6,7 @@
 
 part proofs/fields
 
+import masks { Lane16 }
 import ./format { page_size, words_per_page }
 import ./model { byte_at, nibble_at, ten_bits_at, word_at }
 import ./rows {
@@ -224,10 +225,10 @@ inline fn words_around(bytes: ByteRow) -> Row {
 }
 
 // Where the kth of the 16 numbers that end a row of bytes starts, if there's no padding after them.
-fn first_bit(k: Int) -> Int { 8 * row_size - 10 * (16 - k) }
+fn first_bit(k: Lane16) -> Int { 8 * row_size - 10 * (16 - k) }
 
 // The first of four bytes that hold that number, and enough bits below it for any padding.
-fn first_byte(k: Int) -> Int { (first_bit(k) + 10).ceil_div(8) - 4 }
+fn first_byte(k: Lane16) -> Int { (first_bit(k) + 10).ceil_div(8) - 4 }
 
 const four_around_each: ByteRow = byte_row_of(k => u8(first_byte(k / 4) + k % 4))
 const unpadded_shifts: Row = row_of(k => u32(first_bit(k) - 8 * first_byte(k) - 4))

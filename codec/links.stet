@@ -169,5 +169,7 @@ const earlier_bits: Row = row_of(k => (u32(1) << (16 + k)) - 1)
 const flips: [Row; 4] = [flips_for(0), flips_for(1), flips_for(2), flips_for(3)]
 
 fn flips_for(bit: Int) -> Row {
+  require 0 <= bit < 4
+
   row_of(p => if (p >> bit) & 1 == 1 { 0 } else { u32.max_value() })
 }
