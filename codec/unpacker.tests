@@ -2,9 +2,13 @@ import random
 import ../tests/pages { mixed_page, noise_page, page_of }
 import ../tests/plain
 
+// A test has no AVX-512, so `unpack` alone would never run the version for it.
 fn unpacked(packed: [u8]) -> List<u8> {
-  var page = noise_page(0)
+  var page = noise_page(0), by_rows = noise_page(1), by_words = noise_page(2)
   unpack(packed, edit page)
+  row_unpacker.unpack(packed, edit by_rows)
+  word_unpacker.unpack(packed, edit by_words)
+  expect by_rows == page and by_words == page
   page
 }
 

@@ -1,4 +1,4 @@
-part of unpacker
+part of row_unpacker
 
 // Finding the positions.
 
