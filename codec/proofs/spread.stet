@@ -26,6 +26,16 @@ proof fn product_adds_a_byte(eight: u64, k: Int) {
   spec product = eight *% 0x0101_0101_0101_0100
 
   claim byte_of(product, k + 1) == byte_of(product, k) + byte_of(eight, k)
+
+  // A search that starts from the multiplication is too long for a user's release to finish.
+  prove every j in 0..8 { byte_of(product, j) <= 8 * j } by { cases j }
+  prove product == (product +% eight) <<% 8
+  adding_has_no_carries(product, eight, k)
+}
+
+proof fn adding_has_no_carries(a: u64, b: u64, k: Int) {
+  require every j in 0..8 { byte_of(a, j) <= 64 and byte_of(b, j) <= 8 }, 0 <= k < 7
+  claim byte_of((a +% b) <<% 8, k + 1) == byte_of(a, k) + byte_of(b, k) by bits
 }
 
 proof fn place_from_counts(counted: Counted, block: Int, k: Int) {
