@@ -8,10 +8,10 @@ import ./fields
 import ./format { Plane, Tags, blank_plane, page_size, plane_size, tags_size, words_per_page }
 import ./model { change_at, hash, is_set, rank, word_at }
 import ./planes
-import ./row_tagger
 import ./rows { only_changes, row_size }
 import ./shorts { Shorts, has_kept, kept_at, no_shorts, short_at }
 import ./squeeze { is_squeezed, squeeze_shorts, squeeze_words }
+import ./tagger
 
 // Writes the packed page at the start of `output`, and returns its size. If there's no room for it,
 // this writes nothing and returns none.
@@ -25,7 +25,7 @@ pub simd fn pack(page: [u8], edit output: [u8]) -> Size? {
   claim only_changes(old output, output, 0, result else 0)
 
   var kept = no_shorts
-  tags = row_tagger.tag_words(page, edit kept, output)
+  tags = tagger.tag_words(page, edit kept, output)
   layout = tags.layout()
   proof tags_give_counts(page, tags, words_per_page)
   if layout.size > output.size { return none }

@@ -1,4 +1,4 @@
-// Tags a page's words a row at a time. One pass finds the positions, and a second the tags.
+// Tags a page with AVX-512, a row at a time. One pass finds the positions, and a second the tags.
 
 import masks
 import ./format {
