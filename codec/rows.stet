@@ -85,7 +85,7 @@ pub inline fn store_bytes<n>(edit bytes: [u8], at: Int, row: [u8; n]) {
   claim every i in at..at + n { bytes[i] == row[i - at] }
   claim only_changes(old bytes, bytes, at, at + n)
 
-  for k in 0..n { bytes[at + k] = row[k] }
+  bytes[at..at + n].copy_from(row)
 }
 
 // Takes each word from `if_set` where its bit of the mask is set, and otherwise from `if_clear`.

@@ -121,9 +121,10 @@ inline fn to_the_front(numbers: Shorts, group: Int, mask: u8) -> [u8; 16] {
     }
   }
 
+  // A development build would run a loop a byte at a time, and `copy_from` is quick in any build.
   var bytes = [u8(0); 16], order = [u8(0); 16]
-  for k in 0..16 { bytes[k] = numbers[16 * group + k] }
-  for k in 0..16 { order[k] = to_front[16 * Int(mask) + k] }
+  bytes.copy_from(numbers[16 * group..16 * group + 16])
+  order.copy_from(to_front[16 * Int(mask)..16 * Int(mask) + 16])
   moved = pick_bytes(bytes, order)
   prove every k in 0..8 {
     if has_bit(mask, k) {
