@@ -105,7 +105,7 @@ pub fn decompress_into(compressed: [u8], edit page: [u8]) fails Damaged {
     page.copy_from(compressed[1..])
   } else if marker == packed_marker {
     packed = compressed[1..]
-    check_size(packed, unpacker.packed_size(packed) else fail :truncated)
+    check_size(packed, format.packed_size(packed) else fail :truncated)
     unpacker.unpack(packed, edit page)
   } else {
     fail :unknown_marker(marker)

@@ -207,3 +207,12 @@ pub inline fn Tags.layout(self) -> Layout {
   size = low_bits_start + (low_bit_count * count_ones(@partial_words()) + 7) / 8
   Layout { positions_start, low_bits_start, size }
 }
+
+// Returns the size of the packed page that `packed` begins with, or none if its tags are cut short.
+pub simd fn packed_size(packed: [u8]) -> Size? {
+  claim (result is none) == (packed.size < tags_size)
+  claim if result is some(size) { size == model.low_bits_end(packed) }
+
+  if packed.size < tags_size { return none }
+  Tags.read(packed).layout().size
+}

@@ -6,8 +6,8 @@ part proofs/row_unpacker
 
 import ./fields { has_numbers_from, widened }
 import ./format {
-  Layout, Plane, Tags, blocks_per_page, count_ones, dictionary_size, page_size, position_of,
-  tags_size, words_per_page,
+  Layout, Plane, Tags, blocks_per_page, count_ones, dictionary_size, packed_size, page_size,
+  position_of, tags_size, words_per_page,
 }
 import ./links { Links, Positions, follow, pairs_per_page }
 import ./model {
@@ -22,8 +22,7 @@ import ./rows {
 import ./spread { Counted, merge_bytes, spread_words }
 
 pub inline fn unpack(packed: [u8], edit page: [u8]) {
-  require page.size == page_size, packed.size >= tags_size
-  proved require is_whole(packed)
+  require page.size == page_size, packed.size >= tags_size, packed_size(packed) == packed.size
   claim model.is_unpacking(packed, page)
 
   tags = Tags.read(packed)

@@ -1,19 +1,10 @@
 // Unpacks a page by whichever of two versions suits the processor.
 
-import ./format { Tags, page_size, tags_size }
+import ./format { packed_size, page_size, tags_size }
 import ./model { is_unpacking }
 import ./round_trip
 import ./row_unpacker
 import ./word_unpacker
-
-// Returns the size of the packed page that `packed` begins with, or none if its tags are cut short.
-pub simd fn packed_size(packed: [u8]) -> Size? {
-  claim (result is none) == (packed.size < tags_size)
-  claim if result is some(size) { size == model.low_bits_end(packed) }
-
-  if packed.size < tags_size { return none }
-  Tags.read(packed).layout().size
-}
 
 // Overwrites `page` with a packed page.
 pub simd fn unpack(packed: [u8], edit page: [u8]) {

@@ -6,8 +6,8 @@ part proofs/word_unpacker
 
 import masks
 import ./format {
-  Layout, Tags, blocks_per_page, dictionary_size, low_bit_count, page_size, position_of, tags_size,
-  words_per_block,
+  Layout, Tags, blocks_per_page, dictionary_size, low_bit_count, packed_size, page_size,
+  position_of, tags_size, words_per_block,
 }
 import ./model {
   is_set, is_used, is_whole, low_bits_at, matches_in, new_in, new_word_at, new_words_end,
@@ -33,8 +33,7 @@ type Block {
 }
 
 pub inline fn unpack(packed: [u8], edit page: [u8]) {
-  require page.size == page_size, packed.size >= tags_size
-  proved require is_whole(packed)
+  require page.size == page_size, packed.size >= tags_size, packed_size(packed) == packed.size
   claim model.is_unpacking(packed, page)
 
   tags = Tags.read(packed)
