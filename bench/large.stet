@@ -57,8 +57,10 @@ fn measure(name: Str, make_batch: fn(Int) -> List<u8>) -> F64 {
   Totals { size, compressed_size, compress_time, restore_time } = totals
   percent = 100.0 * F64(compressed_size) / F64(size)
   speeds = "compress {speed(size, compress_time)}, restore {speed(size, restore_time)}"
-  Console.print("{name}: {size / mebibyte} MiB to {percent.to_fixed(2)}%, {speeds}")
-  if compress_time + restore_time > time_limit { panic("that took more than {time_limit}") }
+  time = compress_time + restore_time
+  seconds = time.float_seconds().to_fixed(2)
+  Console.print("{name}: {size / mebibyte} MiB to {percent.to_fixed(2)}%, {speeds}, {seconds} s")
+  if time > time_limit { panic("that took more than {time_limit}") }
   percent
 }
 

@@ -1,5 +1,8 @@
 #!/bin/sh
-# A .stet script would get a development build, which has no vector instructions.
+# Checks the bytes that the optimized code writes and restores, with AVX-512 and without it. A .stet
+# script would get a development build, which has no vector instructions.
 set -e
-stet build bench/day.stet -o tmp/day
-tmp/day
+for flag in "" --no-avx512; do
+  stet build bench/day.stet $flag -o "tmp/day$flag"
+  "tmp/day$flag"
+done

@@ -1,5 +1,8 @@
 #!/bin/sh
-# A .stet script would get a development build, which has no vector instructions.
+# Holds each kind of build to the time limit on 512 MiB. A development build takes the same way as a
+# processor without AVX-512, and would miss the limit if that way were given the code for rows.
 set -e
-stet build bench/large.stet -o tmp/large
-tmp/large
+for flag in "" --no-avx512 --dev; do
+  stet build bench/large.stet $flag -o "tmp/large$flag"
+  "tmp/large$flag"
+done
