@@ -1,5 +1,5 @@
 import random
-import ../tests/pages { mixed_page, noise_page, page_of }
+import ../tests/pages { mixed_page, noise_page, odd_packed_page, page_of }
 import ../tests/plain
 
 // A test has no AVX-512, so `unpack` alone would never run the version for it.
@@ -46,6 +46,11 @@ test "it reads any tags and sections as the plain version does" (seed: Int) {
   size = packed_size(bytes) else panic("the tags are all there")
   bytes.append(rng.bytes(size - bytes.size))
   expect plain.unpack(bytes) == unpacked(bytes)
+}
+
+test "it reads runs of tags and long chains of matches as the plain version does" (seed: Int) {
+  packed = odd_packed_page(seed)
+  expect plain.unpack(packed) == unpacked(packed)
 }
 
 test "tags that are cut short give no size" {

@@ -90,3 +90,20 @@ pub fn unpack(packed: [u8]) -> List<u8>? {
 
   page
 }
+
+// Returns a page's marker, and what follows it.
+pub fn compress(page: [u8]) -> List<u8> {
+  if page.all(byte => byte == 0) { return [0] }
+  packed = [u8(2)] + pack(page)
+  if packed.size < 4096 { packed } else { [u8(1)] + page }
+}
+
+// Returns none unless the bytes are exactly one compressed page.
+pub fn decompress(bytes: [u8]) -> List<u8>? {
+  match try bytes.first() {
+    0 if bytes.size == 1 => List.filled(4096, u8(0))
+    1 if bytes.size == 4097 => copy bytes[1..]
+    2 => unpack(bytes[1..])
+    else => none
+  }
+}
