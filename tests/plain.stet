@@ -15,6 +15,8 @@ pub fn section(numbers: [Int], width: Int) -> List<u8> {
 
 // Returns the five sections of a packed page, however large they are.
 pub fn pack(page: [u8]) -> List<u8> {
+  require page.size == 4096
+
   var dictionary = [0; 16]
   var matches = List<Int>(), differs = List<Int>()
   var new_words = List<Int>(), positions = List<Int>(), low_bits = List<Int>()
@@ -93,6 +95,8 @@ pub fn unpack(packed: [u8]) -> List<u8>? {
 
 // Returns a page's marker, and what follows it.
 pub fn compress(page: [u8]) -> List<u8> {
+  require page.size == 4096
+
   if page.all(byte => byte == 0) { return [0] }
   packed = [u8(2)] + pack(page)
   if packed.size < 4096 { packed } else { [u8(1)] + page }
