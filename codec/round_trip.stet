@@ -50,7 +50,7 @@ proof fn word_comes_back(page: [u8], packed: [u8], i: Int) {
   prove if not does_match(page, i) { new_word_at(packed, i) == word_at(page, i) }
 }
 
-pub proof fn same_words(a: [u8], b: [u8]) {
+proof fn same_words(a: [u8], b: [u8]) {
   require a.size == 4096, b.size == 4096, every i in 0..1024 { word_at(a, i) == word_at(b, i) }
   claim a == b
 

@@ -1,8 +1,7 @@
 // Unpacks a page by whichever of two versions suits the processor.
 
 import ./format { packed_size, page_size, tags_size }
-import ./model { is_unpacking }
-import ./round_trip
+import ./model { is_unpacking, unpacked_word, word_at }
 import ./row_unpacker
 import ./word_unpacker
 
@@ -10,7 +9,12 @@ import ./word_unpacker
 pub simd fn unpack(packed: [u8], edit page: [u8]) {
   require page.size == page_size, packed.size >= tags_size, packed_size(packed) == packed.size
   claim is_unpacking(packed, page)
-  claim same as unpack_by_words
+
+  // A function that asks about the processor has to claim its exact result. `claim same as` would
+  // pass here, but not in a user's release, which would then leave out the version for AVX-512.
+  claim page == unpacked_bytes(packed)
+  claim never panics
+  claim terminates
 
   if has_avx512() {
     row_unpacker.unpack(packed, edit page)
@@ -18,17 +22,19 @@ pub simd fn unpack(packed: [u8], edit page: [u8]) {
     word_unpacker.unpack(packed, edit page)
   }
 
-  prove every other: List<u8> {
-    if is_unpacking(packed, other) { other == page }
-  } by {
-    round_trip.same_words(other, page)
-  }
+  proof words_give_bytes(packed, page)
 }
 
-// A function that asks about the processor has to claim to be the same as one that doesn't.
-fn unpack_by_words(packed: [u8], edit page: [u8]) {
-  require page.size == page_size, packed.size >= tags_size, packed_size(packed) == packed.size
-  claim is_unpacking(packed, page)
+spec fn unpacked_bytes(packed: [u8]) -> [u8] {
+  range_list(0, 4096).map(at => byte_of(unpacked_word(packed, at / 4), at % 4))
+}
 
-  word_unpacker.unpack(packed, edit page)
+proof fn words_give_bytes(packed: [u8], page: [u8]) {
+  require is_unpacking(packed, page)
+  claim page == unpacked_bytes(packed)
+
+  prove every at in 0..4096 { page[at] == byte_of(unpacked_word(packed, at / 4), at % 4) } by {
+    prove word_at(page, at / 4) == unpacked_word(packed, at / 4)
+    cases at % 4
+  }
 }
