@@ -25,8 +25,6 @@ pub inline fn pack_nibbles(numbers: Shorts, edit packed: [u8]) {
 
   var bytes = [u8(0); max_nibble_bytes]
   for row in 0..(packed.size + 15) / 16 {
-    invariant every at in 0..16 * row { byte_at(bytes, at) == nibble_pair(numbers, at) }
-
     pairs = load_row(numbers, row_size * row)
     joined = row_of(k => (pairs[k] & 0x0f) | ((pairs[k] >> 12) & 0xf0))
     prove every k in 0..16 { u8.wrap(joined[k]) == nibble_pair(numbers, 16 * row + k) }
@@ -38,10 +36,7 @@ pub inline fn pack_nibbles(numbers: Shorts, edit packed: [u8]) {
   }
 
   packed.copy_from(bytes[..packed.size])
-  prove every j in 0..2 * packed.size { nibble_at(packed, j) == short_at(numbers, j) & 15 } by {
-    prove byte_at(packed, j / 2) == nibble_pair(numbers, j / 2)
-    cases j % 2
-  }
+  prove every j in 0..2 * packed.size { nibble_at(packed, j) == short_at(numbers, j) & 15 }
 }
 
 // Unpacks the last `size` bytes of `packed`, so that each nibble is a byte at the end of `nibbles`.
@@ -56,7 +51,6 @@ pub inline fn unpack_nibbles(packed: [u8], size: Size, edit nibbles: [u8]) {
   claim only_changes(old nibbles, nibbles, start - row_size, nibbles.size)
 
   for row in 0..(size + 31) / 32 {
-    invariant only_changes(old nibbles, nibbles, nibbles.size - row_size * row, nibbles.size)
     invariant every at in nibbles.size - row_size * row..nibbles.size {
       byte_at(nibbles, at) == nibble_at(packed, 2 * packed.size - nibbles.size + at)
     }
@@ -68,12 +62,6 @@ pub inline fn unpack_nibbles(packed: [u8], size: Size, edit nibbles: [u8]) {
       nibbles.size - row_size * (row + 1),
     )
   }
-
-  prove every j in 0..2 * size {
-    nibbles[start + j] == nibble_at(packed[packed.size - size..], j)
-  } by {
-    prove byte_at(nibbles, start + j) == nibble_at(packed, 2 * (packed.size - size) + j)
-  }
 }
 
 inline fn unpack_32_bytes(packed: [u8], from: Int, edit nibbles: [u8], to: Int) {
@@ -84,12 +72,8 @@ inline fn unpack_32_bytes(packed: [u8], from: Int, edit nibbles: [u8], to: Int) 
   var pairs = [u16(0); 32]
   for k in 0..32 { pairs[k] = packed[from + k] }
   for k in 0..32 {
-    invariant every at in to..to + 2 * k { nibbles[at] == nibble_at(packed, 2 * from + at - to) }
-    invariant only_changes(old nibbles, nibbles, to, to + row_size)
-
     nibbles.store_le16(to + 2 * k, (pairs[k] | (pairs[k] << 4)) & 0x0f0f)
     prove nibbles[to + 2 * k] == nibble_at(packed, 2 * (from + k))
-    prove nibbles[to + 2 * k + 1] == nibble_at(packed, 2 * (from + k) + 1)
   }
 }
 
@@ -110,9 +94,6 @@ pub inline fn pack_ten_bits(edit numbers: Shorts, edit packed: [u8]) {
     invariant every at in 0..40 * row { byte_at(numbers, at) == packed_byte(old numbers, at) }
 
     bytes = close_row(numbers, row)
-    prove every k in 0..40 { bytes[k] == packed_byte(old numbers, 40 * row + k) } by {
-      same_packed_byte(old numbers, numbers, row, 40 * row + k)
-    }
 
     store_bytes(edit numbers, 40 * row, bytes)
   }
@@ -148,9 +129,7 @@ inline fn close_row(numbers: Shorts, row: Int) -> ByteRow {
 
   packed = pick_bytes(bytes, five_of_each_eight)
   prove every k in 0..40 { packed[k] == packed_byte(numbers, 40 * row + k) } by {
-    prove five_of_each_eight[k] == k / 5 * 8 + k % 5 by { cases k }
-    prove packed[k] == bytes[k / 5 * 8 + k % 5]
-    prove packed[k] == byte_of(groups[k / 5], k % 5)
+    prove five_of_each_eight[k] == k / 5 * 8 + k % 5
   }
 
   packed
@@ -192,8 +171,6 @@ pub inline fn unpack_ten_bits(packed: [u8], count: Size, edit page: [u8]) {
       }
     } by {
       at = packed.size - 20 * row - row_size + first_byte(k)
-      prove around[k] == packed.load_le32(at)
-      prove unpadded_shifts[k] == first_bit(k) - 8 * first_byte(k) - 4 by { cases k }
       start = packed.size - (10 * count + 7) / 8
       number_in_word(packed, start, count - 16 * (row + 1) + k, at, shifts[k])
     }
@@ -215,11 +192,6 @@ inline fn words_around(bytes: ByteRow) -> Row {
   }
 
   picked = pick_bytes(bytes, four_around_each)
-  prove every k in 0..16 {
-    0 <= first_byte(k) <= 60 and picked.load_le32(4 * k) == bytes.load_le32(first_byte(k))
-  } by {
-    cases k
-  }
 
   load_row(picked, 0)
 }

@@ -82,7 +82,6 @@ pub inline fn put_block(edit plane: Plane, block: Int, mask: u64) {
   }
 
   plane.store_le64(8 * block, mask)
-  prove plane.load_le64(8 * block) == mask
   proof planes.mask_of_64(plane, 8 * block)
 }
 
@@ -94,8 +93,6 @@ pub inline fn put_pair(edit plane: Plane, pair: Int, mask: u32) {
   }
 
   plane.store_le32(4 * pair, mask)
-  prove plane.load_le32(4 * pair) == mask
-  proof planes.mask_of_32(plane, 4 * pair)
 }
 
 // Sets the bits of one row's words.
@@ -106,8 +103,6 @@ pub inline fn put_row(edit plane: Plane, row: Int, mask: u16) {
   }
 
   plane.store_le16(2 * row, mask)
-  prove plane.load_le16(2 * row) == mask
-  proof planes.mask_of_16(plane, 2 * row)
 }
 
 // Returns the words that are in both planes.

@@ -50,9 +50,6 @@ pub inline fn Positions.fill_planes(edit self) {
       }
 
       mask = masks.bitmask_x64(k => positions[k] & (u8(1) << bit) != 0)
-      prove every k in 0..64 {
-        has_bit(mask, k) == has_bit(@bytes[words_per_block * block + k], bit)
-      }
 
       put_block(edit @planes[bit], block, mask)
     }
@@ -150,13 +147,8 @@ pub inline fn Positions.links(self, users: Row, pair: Int, half: Int) -> Links {
   found = row_of(k => u32((same_position[k] & earlier_bits[k]).leading_zeros()))
   left = row_of(p => u32(items[p].leading_zeros()))
   prove every k in 0..16 { found[k] == @link_at(row, k, @position(16 * row + k)) } by {
-    prove same_position[k] == items[@position(16 * row + k)]
-    prove earlier_bits[k] == u32.max_value() >> (16 - k) by { cases k }
+    prove earlier_bits[k] == u32.max_value() >> (16 - k)
     highest_bit_is_link(self, row, k, @position(16 * row + k), same_position[k])
-  }
-
-  prove every p in 0..16 { left[p] == @link_at(row, 16, p) } by {
-    highest_bit_is_link(self, row, 16, p, items[p])
   }
 
   Links { positions, found, left }

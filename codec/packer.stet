@@ -125,7 +125,6 @@ inline fn write_low_bits(
     }
   } by {
     planes.place_is_before(partial_words, i, 1024)
-    prove fields.ten_bits_of(squeezed, rank(partial_words, i)) == change_at(page, i)
   }
 }
 
@@ -136,10 +135,7 @@ inline fn partial_matches(matches: Shorts, count: Size) -> Plane {
 
   var partial = blank_plane
   for pair in 0..(count + 31) / 32 {
-    invariant selects_partial(partial, matches, 32 * pair)
-
     mask = masks.bitmask_x32(k => matches.load_le16(row_size * pair + 2 * k) > 0xf)
-    prove every k in 0..32 { has_bit(mask, k) == (short_at(matches, 32 * pair + k) > 0xf) }
     format.put_pair(edit partial, pair, mask)
   }
 

@@ -22,8 +22,6 @@ pub proof fn none_between(plane: [u8], from: Int, to: Int) {
 pub proof fn place_is_before(plane: [u8], i: Int, to: Int) {
   require 0 <= i < to
   claim rank(plane, i) + Int(is_set(plane, i)) <= rank(plane, to)
-
-  rank_grows(plane, i + 1, to)
 }
 
 // Whether a mask's low bits are the plane's, from bit `first` on.
@@ -41,15 +39,13 @@ pub proof fn mask_counts(mask: u64, width: Int, plane: [u8], first: Int, k: Int)
 
 pub proof fn ones_below(mask: u8, k: Int) {
   require 0 <= k < 8
-  claim (mask & ((u8(1) << k) - 1)).count_ones() == count_ones(mask, k) by { cases k }
+  claim (mask & ((u8(1) << k) - 1)).count_ones() == count_ones(mask, k)
 }
 
 pub proof fn mask_of_8(plane: [u8], at: Int) {
   require 0 <= at < plane.size
   claim is_mask_of(plane[at], 8, plane, 8 * at)
   claim rank(plane, 8 * at + 8) == rank(plane, 8 * at) + plane[at].count_ones()
-
-  prove is_mask_of(plane[at], 8, plane, 8 * at)
 
   mask_counts(plane[at], 8, plane, 8 * at, 8)
 }
@@ -58,8 +54,6 @@ pub proof fn mask_of_16(plane: [u8], at: Int) {
   require 0 <= at <= plane.size - 2
   claim is_mask_of(plane.load_le16(at), 16, plane, 8 * at)
   claim rank(plane, 8 * at + 16) == rank(plane, 8 * at) + plane.load_le16(at).count_ones()
-
-  prove is_mask_of(plane.load_le16(at), 16, plane, 8 * at)
 
   mask_counts(plane.load_le16(at), 16, plane, 8 * at, 16)
 }
@@ -74,8 +68,6 @@ pub proof fn mask_of_64(plane: [u8], at: Int) {
   claim is_mask_of(plane.load_le64(at), 64, plane, 8 * at)
   claim rank(plane, 8 * at + 64) == rank(plane, 8 * at) + plane.load_le64(at).count_ones()
 
-  prove is_mask_of(plane.load_le64(at), 64, plane, 8 * at)
-
   mask_counts(plane.load_le64(at), 64, plane, 8 * at, 64)
 }
 
@@ -84,16 +76,8 @@ pub proof fn same_bits(a: [u8], b: [u8]) {
   claim a == b
 
   prove every at in 0..128 { a[at] == b[at] } by {
-    mask_of_8(a, at)
-    mask_of_8(b, at)
     prove every k in 0..8 { has_bit(a[at], k) == has_bit(b[at], k) }
-    same_byte(a[at], b[at])
   }
-}
-
-proof fn same_byte(a: u8, b: u8) {
-  require every k in 0..8 { has_bit(a, k) == has_bit(b, k) }
-  claim a == b by bits
 }
 
 // Combining two planes eight bytes at a time is the same as combining each byte.

@@ -53,9 +53,4 @@ proof fn word_comes_back(page: [u8], packed: [u8], i: Int) {
 proof fn same_words(a: [u8], b: [u8]) {
   require a.size == 4096, b.size == 4096, every i in 0..1024 { word_at(a, i) == word_at(b, i) }
   claim a == b
-
-  prove every at in 0..4096 { a[at] == b[at] } by {
-    prove word_at(a, at / 4) == word_at(b, at / 4)
-    cases at % 4
-  }
 }

@@ -21,8 +21,8 @@ pub inline fn tag_words(page: [u8], edit kept: Shorts, output: [u8]) -> Tags {
 
   var dictionary = [u32(0); dictionary_size], near = blank_plane, unequal = blank_plane, pair = 0
   while pair < pairs_per_page {
-    invariant 0 <= pair <= pairs_per_page
-    invariant is_dictionary(page, dictionary, 32 * pair)
+    // All that's been worked out so far is what going a word at a time would have given.
+    invariant 0 <= pair <= pairs_per_page and is_dictionary(page, dictionary, 32 * pair)
     invariant has_comparisons(page, near, unequal, 32 * pair)
     invariant has_kept(page, kept, 32 * pair)
       and only_changes(old kept, kept, 0, 2 * words_per_page)
@@ -35,11 +35,6 @@ pub inline fn tag_words(page: [u8], edit kept: Shorts, output: [u8]) -> Tags {
 
     users = positions.users(pair)
     for half in 0..2 {
-      invariant is_dictionary(page, dictionary, 16 * (2 * pair + half))
-      invariant has_comparisons(page, near, unequal, 16 * (2 * pair + half))
-      invariant has_kept(page, kept, 16 * (2 * pair + half))
-      invariant only_changes(old kept, kept, 0, 2 * words_per_page)
-
       row = 2 * pair + half
       row_links = positions.links(users, pair, half)
       changes = look_up_row(page, row, row_links, edit dictionary, proof_only(positions))
@@ -65,13 +60,8 @@ inline fn find_positions(page: [u8], edit positions: Positions) {
   claim has_positions(page, positions, words_per_page) and positions.has_planes()
 
   for row in 0..rows_per_page {
-    invariant has_positions(page, positions, words_per_row * row)
-
     words = load_row(page, row_size * row)
-    prove every k in 0..16 { words[k] == word_at(page, 16 * row + k) }
     for k in 0..words_per_row {
-      invariant every i in 0..16 * row + k { positions.bytes[i] == hash(word_at(page, i)) }
-
       positions.bytes[words_per_row * row + k] = position_of(words[k])
     }
 
@@ -109,9 +99,6 @@ inline fn look_up_row(
   }
 
   dictionary = follow(row_links.left, words, dictionary)
-  prove every p in 0..16 { dictionary[p] == packing_entry(page, 16 * row + 16, p) } by {
-    link_names_entry(page, positions, row, 16, p)
-  }
 
   row_of(k => words[k] ^ entries[k])
 }
@@ -171,9 +158,7 @@ inline fn keep_row(
   both = row_of(k => (changes[k] <<% 4) | positions[k])
   for k in 0..words_per_row {
     invariant has_kept(page, kept, 16 * row + k)
-    invariant only_changes(old kept, kept, 0, 2 * words_per_page)
 
-    prove u16.wrap(both[k]) == kept_at(page, 16 * row + k)
     put_short(edit kept, words_per_row * row + k, u16.wrap(both[k]))
   }
 }

@@ -29,7 +29,6 @@ pub inline fn unpack(packed: [u8], edit page: [u8]) {
   var positions = Positions {}
   find_positions(packed, tags, edit positions, edit page)
   fields.unpack_ten_bits(packed, count_ones(tags.partial_words()), edit page)
-  prove low_bits_in(packed) == packed[packed.size - (10 * rank(partial_in(packed), 1024) + 7) / 8..]
   replay_dictionary(packed, tags, positions, edit page)
 }
 
@@ -50,7 +49,6 @@ inline fn find_positions(packed: [u8], tags: Tags, edit positions: Positions, ed
 
   section_size = low_bits_start - positions_start
   fields.unpack_nibbles(packed[..low_bits_start], section_size, edit scratch[..match_list_end])
-  prove packed[..low_bits_start][low_bits_start - section_size..] == positions_in(packed)
 
   spec new_start = new_list_end - new_count
   spec match_start = match_list_end - 2 * section_size
@@ -62,10 +60,7 @@ inline fn find_positions(packed: [u8], tags: Tags, edit positions: Positions, ed
   for block in 0..blocks_per_page {
     invariant new_at == new_start + rank(new_in(packed), 64 * block)
     invariant match_at == match_start + rank(matches_in(packed), 64 * block)
-    invariant has_position_bytes(packed, positions.bytes, 64 * block)
 
-    proof planes.rank_grows(new_in(packed), 64 * block, 1024)
-    proof planes.rank_grows(matches_in(packed), 64 * block, 1024)
     of_new = load_bytes(scratch, new_at)
     of_matches = load_bytes(scratch, match_at)
     merged = merge_bytes(counted_matches, of_matches, counted_new, of_new, block)
@@ -101,22 +96,7 @@ inline fn list_new_positions(packed: [u8], end: Size, count: Size, edit scratch:
 
     words = load_row(packed, end - row_size * (row + 1))
     to = new_list_end - words_per_row * (row + 1)
-    spec before = scratch
-    for k in 0..words_per_row {
-      invariant rows.only_changes(before, scratch, to, to + 16)
-      invariant every at in to..to + k {
-        byte_at(scratch, at) == hash(word_at(packed, 64 + count - new_list_end + at))
-      }
-
-      prove words[k] == word_at(packed, 64 + count - new_list_end + to + k)
-      scratch[to + k] = position_of(words[k])
-    }
-  }
-
-  prove every j in 0..count {
-    byte_at(scratch, new_list_end - count + j) == hash(word_at(new_words_in(packed), j))
-  } by {
-    prove word_at(new_words_in(packed), j) == word_at(packed, 64 + j)
+    for k in 0..words_per_row { scratch[to + k] = position_of(words[k]) }
   }
 }
 
@@ -134,7 +114,6 @@ inline fn replay_dictionary(packed: [u8], tags: Tags, positions: Positions, edit
   var new_end = tags_size, low_bits_end = page_size - 4 * count_ones(partial_words)
   var dictionary = [u32(0); dictionary_size], pair = 0
   while pair < pairs_per_page {
-    invariant 0 <= pair <= pairs_per_page
     invariant new_end == tags_size + 4 * rank(new_in(packed), 32 * pair)
     invariant low_bits_end == 4 * low_bits_place(packed, 32 * pair)
     invariant is_dictionary(packed, dictionary, 32 * pair) and is_replayed(packed, page, 32 * pair)
@@ -225,7 +204,6 @@ inline fn next_changes(
   changes = spread_words(load_row(page, end - row_size), partial_words, pair, half, 0xf)
   prove every k in 0..16 { changes[k] == widened(low_bits_at(packed, first + k)) } by {
     planes.rank_grows(partial_words, first, first + k)
-    planes.place_is_before(partial_words, first + k, first + 16)
     prove if is_set(partial_words, first + k) {
       changes[k] == word_at(page, low_bits_place(packed, first + k))
     }
@@ -301,7 +279,6 @@ inline fn resolve_chains(
   })
 
   prove every k in 0..16 { reaches(words, matches, found, k, chains[k], 1) } by {
-    prove own_lanes[k] == k by { cases k }
     first_step(words, matches, found, changes, k, chains[k])
   }
 

@@ -76,14 +76,8 @@ inline fn eight_of_each(plane: Plane, at: Int) -> ByteRow {
 
   eight_bytes = plane.load_le64(at)
   var bytes = [u8(0); row_size]
-  for k in 0..8 {
-    invariant k == 0 or every j in 0..8 { bytes[j] == plane[at + j] }
+  for k in 0..8 { bytes.store_le64(8 * k, eight_bytes) }
 
-    proof loaded_word_has_bytes(plane, at)
-    bytes.store_le64(8 * k, eight_bytes)
-  }
-
-  prove every k in 0..64 { eighths[k] == k / 8 } by { cases k }
   pick_bytes(bytes, eighths)
 }
 

@@ -22,34 +22,21 @@ pub inline fn squeeze_words(page: [u8], selected: Plane, edit output: [u8]) {
     // No claim needs this, but it keeps guards out of the loop.
     invariant end <= output.size and first <= plane_size
     invariant first >= 0 and first % 4 == 0 and end == tags_size + 4 * rank(selected, 8 * first)
-    invariant has_words_from(page, selected, output, 8 * first)
     decreases first
 
     first -= 4
     bytes = page[32 * first..32 * (first + 4)]
     for group in reverse 0..4 {
       invariant end == tags_size + 4 * rank(selected, 8 * (first + group))
-      invariant has_words_from(page, selected, output, 8 * (first + group))
 
       mask = selected[first + group]
       moved = to_the_back(bytes[32 * group..32 * group + 32], mask)
       proof planes.mask_of_8(selected, first + group)
-      proof planes.rank_grows(selected, 8 * (first + group + 1), words_per_page)
       spec before = output
       store_before(edit output, end, moved)
       proof group_of_words(page, selected, first + group, moved, before, output)
       end -= 4 * mask.count_ones()
     }
-  }
-
-  prove every i in 0..1024 {
-    if is_set(selected, i) {
-      word_at(output[tags_size..], rank(selected, i)) == word_at(page, i)
-    }
-  } by {
-    if i < 8 * first { planes.place_is_before(selected, i, 8 * first) }
-    planes.place_is_before(selected, i, 1024)
-    prove word_at(output, 64 + rank(selected, i)) == word_at(page, i)
   }
 }
 
@@ -102,13 +89,10 @@ pub inline fn squeeze_shorts(edit numbers: Shorts, selected: Plane, group_count:
     spec before = numbers
     store_bytes(edit numbers, 2 * count, moved)
     proof still_squeezed(old numbers, selected, before, numbers, 8 * group)
-    proof group_of_shorts(old numbers, selected, group, moved, numbers)
     count += mask.count_ones()
   }
 
-  spec before = numbers
   store_bytes(edit numbers, 2 * count, [u8(0); row_size])
-  proof still_squeezed(old numbers, selected, before, numbers, 8 * group_count)
   count
 }
 
@@ -132,8 +116,6 @@ inline fn to_the_front(numbers: Shorts, group: Int, mask: u8) -> [u8; 16] {
     }
   } by {
     tables_are_right(mask, k)
-    prove moved[2 * count_ones(mask, k)] == bytes[2 * k]
-    prove moved[2 * count_ones(mask, k) + 1] == bytes[2 * k + 1]
   }
 
   moved

@@ -66,9 +66,4 @@ spec fn kept_bytes(page: [u8], before: Shorts) -> [u8] {
 proof fn shorts_give_bytes(page: [u8], before: Shorts, kept: Shorts) {
   require has_kept(page, kept, 1024), only_changes(before, kept, 0, 2048)
   claim kept == kept_bytes(page, before)
-
-  prove every at in 0..2048 { kept[at] == byte_of(kept_at(page, at / 2), at % 2) } by {
-    prove short_at(kept, at / 2) == kept_at(page, at / 2)
-    cases at % 2
-  }
 }

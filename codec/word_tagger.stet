@@ -34,6 +34,7 @@ pub inline fn tag_words(page: [u8], edit kept: Shorts) -> Tags {
 
   // A `for` might be unrolled into 16 copies, which is slower.
   while number < blocks_per_page {
+    // The dictionary, the tags and what's kept are the format's, up to this block.
     invariant 0 <= number <= blocks_per_page
     invariant is_dictionary(page, dictionary, 64 * number) and is_tagged(page, tags, 64 * number)
     invariant has_kept(page, kept, 64 * number) and only_changes(old kept, kept, 0, 2048)
@@ -82,8 +83,6 @@ inline fn Block.find_targets(edit self, page: [u8], first: Int) {
   claim @has_targets(page, first)
 
   for k in 0..words_per_block {
-    invariant every j in 0..k { @targets[j] == target_of(word_at(page, first + j)) }
-
     word = page.load_le32(4 * (first + k))
     @targets[k] = if word == 0 { discard_entry } else { position_of(word) }
   }
@@ -100,7 +99,6 @@ inline fn Block.look_up(edit self, page: [u8], first: Int, edit dictionary: Dict
     invariant every j in 0..k { @changes[j] == change_at(page, first + j) }
 
     word = page.load_le32(4 * (first + k))
-    prove word == word_at(page, first + k) and @targets[k] == target_of(word)
     @changes[k] = word ^ dictionary[@targets[k] & 15]
     dictionary[@targets[k]] = word
   }
@@ -115,10 +113,6 @@ inline fn Block.put_tags(self, number: Int, edit tags: Tags, page: ProofOnly<Lis
   used = masks.bitmask_x64(k => @targets[k] != discard_entry)
   matches = used & masks.bitmask_x64(k => @changes[k] < 1 << low_bit_count)
   differs = used & masks.bitmask_x64(k => @changes[k] != 0)
-  prove every k in 0..64 {
-    has_bit(matches, k) == does_match(page, 64 * number + k)
-      and has_bit(differs, k) == does_differ(page, 64 * number + k)
-  }
 
   put_block(edit tags.matches, number, matches)
   put_block(edit tags.differs, number, differs)
@@ -130,10 +124,7 @@ inline fn Block.keep(self, first: Int, edit kept: Shorts, page: ProofOnly<List<u
   claim has_kept(page, kept, first + 64) and only_changes(old kept, kept, 0, 2048)
 
   for k in 0..words_per_block {
-    invariant has_kept(page, kept, first + k) and only_changes(old kept, kept, 0, 2048)
-
     short = u16.wrap((@changes[k] <<% 4) | u32(@targets[k] & 15))
-    prove short == kept_at(page, first + k)
     put_short(edit kept, first + k, short)
   }
 }

@@ -44,11 +44,13 @@ pub inline fn unpack(packed: [u8], edit page: [u8]) {
   // A `for` might be unrolled into 16 copies, which is slower.
   while first < words_per_block * blocks_per_page {
     invariant 0 <= first <= 1024 and first % 64 == 0
+    invariant every i in 0..first { word_at(page, i) == unpacked_word(packed, i) }
+
+    // Each section has been read as far as this block, and the dictionary is the format's.
     invariant new_at == tags_size + 4 * rank(new_in(packed), first)
     invariant position_bit == 8 * new_words_end(packed) + 4 * rank(matches_in(packed), first)
     invariant low_bit == 8 * positions_end(packed) + 10 * rank(partial_in(packed), first)
     invariant is_dictionary(packed, dictionary, first)
-    invariant every i in 0..first { word_at(page, i) == unpacked_word(packed, i) }
 
     // Compressed pages tend to lie end to end, and be restored in order.
     packed.prefetch(packed.size + 2 * first)
@@ -124,7 +126,6 @@ inline fn Block.read_positions(
   var left = mask
   spec var done = 0
   while left != 0 {
-    invariant is_left(left, matches_in(packed), first, done)
     invariant @has_read(packed, first, 64, done, 0)
     invariant bit == start + 4 * rank(matches_in(packed), first + done)
     decreases left
@@ -161,7 +162,6 @@ inline fn Block.read_low_bits(
   var left = mask
   spec var done = 0
   while left != 0 {
-    invariant is_left(left, partial_in(packed), first, done)
     invariant @has_read(packed, first, 64, 64, done)
     invariant bit == start + 10 * rank(partial_in(packed), first + done)
     decreases left

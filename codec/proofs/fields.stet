@@ -29,19 +29,6 @@ spec fn packed_byte(numbers: [u8], at: Int) -> u8 {
 proof fn four_shorts(numbers: [u8], group: Int) {
   require 0 <= group, 8 * group + 8 <= numbers.size
   claim closed(numbers.load_le64(8 * group) >> 4) == group_of(numbers, group)
-
-  four = numbers.load_le64(8 * group)
-  prove u16.wrap(four) == short_at(numbers, 4 * group)
-  prove u16.wrap(four >> 16) == short_at(numbers, 4 * group + 1)
-  prove u16.wrap(four >> 32) == short_at(numbers, 4 * group + 2)
-  prove u16.wrap(four >> 48) == short_at(numbers, 4 * group + 3)
-}
-
-proof fn same_packed_byte(before: [u8], after: [u8], row: Int, at: Int) {
-  require only_changes(before, after, 0, 64 * row), at >= 40 * row, row >= 0
-  claim packed_byte(after, at) == packed_byte(before, at)
-
-  prove every j in 4 * (at / 5)..4 * (at / 5) + 4 { short_at(after, j) == short_at(before, j) }
 }
 
 // A number that's zero may run past the section's end, as the padding does.
@@ -52,10 +39,7 @@ proof fn number_reads_back(numbers: [u8], packed: [u8], j: Int) {
 
   group = group_of(numbers, j / 4)
   at = 10 * j / 8
-  prove at == 5 * (j / 4) + j % 4 and 10 * j % 8 == 2 * (j % 4)
-  prove byte_at(packed, at) == if at < packed.size { byte_of(group, j % 4) } else { 0 }
-  prove byte_at(packed, at + 1) == if at + 1 < packed.size { byte_of(group, j % 4 + 1) } else { 0 }
-  prove u32.wrap(group >> (10 * (j % 4))) & 1023 == ten_bits_of(numbers, j) by { cases j % 4 }
+  prove u32.wrap(group >> (10 * (j % 4))) & 1023 == ten_bits_of(numbers, j)
   two_bytes_of_group(group, j % 4, byte_at(packed, at), byte_at(packed, at + 1))
 }
 
@@ -81,14 +65,5 @@ proof fn number_in_word(packed: [u8], start: Int, j: Int, at: Int, shift: u32) {
   byte = (Int(shift) + 4) / 8
   prove start + 10 * j / 8 == at + byte and 10 * j % 8 == (Int(shift) + 4) % 8 and shift % 2 == 0
   prove byte_at(packed[start..], 10 * j / 8) == byte_of(word, byte) by { cases byte }
-  prove byte_at(packed[start..], 10 * j / 8 + 1) == byte_of(word, byte + 1) by { cases byte }
-  two_bytes_of_word(word, Int(shift))
-}
-
-proof fn two_bytes_of_word(word: u32, shift: Int) {
-  require 0 <= shift <= 18, shift % 2 == 0
-
-  spec both = u32(byte_of(word, (shift + 4) / 8)) | (u32(byte_of(word, (shift + 4) / 8 + 1)) << 8)
-
-  claim ((word >> shift) & 0x3ff0) | 0xf == widened((both >> ((shift + 4) % 8)) & 1023) by bits
+  prove byte_at(packed[start..], 10 * j / 8 + 1) == byte_of(word, byte + 1)
 }

@@ -20,7 +20,6 @@ proof fn all_bits_agree(positions: Positions, pair: Int, p: Int, k: Int) {
 
   byte = model.byte_at(positions.bytes, 32 * pair + k)
   planes.mask_of_32(positions.used, 4 * pair)
-  prove has_bit(positions.agreeing(pair, p, 0), k) == is_set(positions.used, 32 * pair + k)
   one_bit_agrees(positions, pair, p, k, 0)
   one_bit_agrees(positions, pair, p, k, 1)
   one_bit_agrees(positions, pair, p, k, 2)
@@ -36,18 +35,8 @@ proof fn one_bit_agrees(positions: Positions, pair: Int, p: Int, k: Int, bit: In
   claim has_bit(positions.agreeing(pair, p, bit + 1), k)
     == (has_bit(positions.agreeing(pair, p, bit), k) and has_bit(byte, bit) == has_bit(u8(p), bit))
 
-  plane = positions.planes[bit].load_le32(4 * pair)
   planes.mask_of_32(positions.planes[bit], 4 * pair)
-  prove has_plane(positions.bytes, bit, positions.planes[bit], 1024)
-  prove has_bit(plane, k) == has_bit(byte, bit)
-  prove flips[bit][p] == if has_bit(u8(p), bit) { 0 } else { u32.max_value() } by { cases bit, p }
-  flipped_bit(positions.agreeing(pair, p, bit), plane, flips[bit][p], k)
-}
-
-proof fn flipped_bit(users: u32, plane: u32, flip: u32, k: Int) {
-  require 0 <= k < 32, flip == 0 or flip == u32.max_value()
-  claim has_bit(users & (plane ^ flip), k)
-    == (has_bit(users, k) and has_bit(plane, k) == (flip == 0)) by bits
+  prove flips[bit][p] == if has_bit(u8(p), bit) { 0 } else { u32.max_value() }
 }
 
 proof fn four_bits_make_a_position(byte: u8, p: u8) {
@@ -73,9 +62,6 @@ proof fn items_of_half(positions: Positions, pair: Int, half: Int, p: Int, users
   spec items = (if half == 0 { users <<% 16 } else { users & 0xffff_0000 }) | (u32(1) << (15 - p))
 
   claim positions.has_items(2 * pair + half, p, items)
-
-  prove items & 0xffff == u32(1) << (15 - p) by bits
-  prove every k in 0..16 { has_bit(items, 16 + k) == has_bit(users, 16 * half + k) } by bits
 }
 
 proof fn highest_bit_is_link(positions: Positions, row: Int, k: Int, p: Int, items: u32) {
@@ -83,9 +69,7 @@ proof fn highest_bit_is_link(positions: Positions, row: Int, k: Int, p: Int, ite
   decreases k
   claim zeros_above(items, k) == positions.link_at(row, k, p)
 
-  if k == 0 {
-    entry_is_highest(items, p)
-  } else {
+  if k > 0 {
     highest_bit_is_link(positions, row, k - 1, p, items)
     one_more_item(items, k - 1)
   }
@@ -96,11 +80,6 @@ spec fn zeros_above(items: u32, k: Int) -> Int {
   require 0 <= k <= 16
 
   (items & (u32.max_value() >> (16 - k))).leading_zeros()
-}
-
-proof fn entry_is_highest(items: u32, p: Int) {
-  require 0 <= p < 16, items & 0xffff == u32(1) << (15 - p)
-  claim zeros_above(items, 0) == 16 + p by bits
 }
 
 proof fn one_more_item(items: u32, k: Int) {

@@ -46,9 +46,6 @@ proof fn same_places(page: [u8], tags: Tags, matches: [u8], partial: [u8], i: In
     planes.follow_tags(tags.matches, tags.differs, i - 1)
     planes.place_is_before(tags.matches, i - 1, 1024)
     parts_of_kept(page, i - 1)
-    prove if is_set(tags.matches, i - 1) {
-      is_set(partial, rank(tags.matches, i - 1)) == is_set(partial_words, i - 1)
-    }
   }
 }
 
@@ -69,7 +66,6 @@ proof fn squeezed_twice(page: [u8], tags: Tags, matches: [u8], partial: [u8], nu
   }
 
   same_places(page, tags, matches, partial, 1024)
-  prove every j in count..rounded { not is_set(partial, j) }
   planes.none_between(partial, count, rounded)
   prove every i in 0..1024 {
     if is_set(partial_words, i) {
@@ -78,10 +74,6 @@ proof fn squeezed_twice(page: [u8], tags: Tags, matches: [u8], partial: [u8], nu
   } by {
     planes.follow_tags(tags.matches, tags.differs, i)
     planes.place_is_before(tags.matches, i, 1024)
-    same_places(page, tags, matches, partial, i)
     parts_of_kept(page, i)
-    prove short_at(matches, rank(tags.matches, i)) == kept_at(page, i)
-    prove is_set(partial, rank(tags.matches, i))
-    prove short_at(numbers, rank(partial_words, i)) == kept_at(page, i)
   }
 }

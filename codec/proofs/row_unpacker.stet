@@ -33,7 +33,6 @@ proof fn position_is_listed(packed: [u8], scratch: [u8], new_start: Int, match_s
 
   planes.follow_tags(matches_in(packed), model.differs_in(packed), i)
   planes.place_is_before(matches_in(packed), i, 1024)
-  planes.place_is_before(new_in(packed), i, 1024)
 }
 
 // Replaying the dictionary.
@@ -137,15 +136,11 @@ proof fn word_follows_its_link(
   link_names_entry(place.packed, place.positions, place.row, k, place.positions.position(i))
   prove has_bit(matches, k) == is_set(matches_in(place.packed), i)
   prove changes[k] >> 4 == low_bits_at(place.packed, i)
-  prove Int(row_links.positions[k] & 15) == place.positions.position(i)
-  prove if has_bit(matches, k) { place.positions.position(i) == position_at(place.packed, i) }
   prove if has_bit(matches, k) {
     base == unpacking_entry(place.packed, i, position_at(place.packed, i))
   } else {
     base == new_word_at(place.packed, i) and low_bits_at(place.packed, i) == 0
   }
-
-  cases has_bit(matches, k)
 }
 
 // Resolving chains. A step is a lane in four bits, and above those a change to that lane's word.

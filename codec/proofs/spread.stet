@@ -9,12 +9,9 @@ proof fn product_counts(selected: Plane, ones: Plane, block: Int, k: Int) {
 
   claim byte_of(eight *% 0x0101_0101_0101_0100, k) == place_in_block(selected, 64 * block + 8 * k)
 
-  if k == 0 {
-    prove byte_of(eight *% 0x0101_0101_0101_0100, 0) == 0 by bits
-  } else {
+  if k > 0 {
     product_counts(selected, ones, block, k - 1)
     loaded_word_has_bytes(ones, 8 * block)
-    prove every j in 0..8 { byte_of(eight, j) <= 8 }
     product_adds_a_byte(eight, k - 1)
     planes.mask_of_8(selected, 8 * block + k - 1)
   }
@@ -28,7 +25,9 @@ proof fn product_adds_a_byte(eight: u64, k: Int) {
   claim byte_of(product, k + 1) == byte_of(product, k) + byte_of(eight, k)
 
   // A search that starts from the multiplication is too long for a user's release to finish.
-  prove every j in 0..8 { byte_of(product, j) <= 8 * j } by { cases j }
+  prove every j in 0..8 { byte_of(product, j) <= 8 * j }
+
+  // Each byte of the product is the one below it, plus the byte of `eight` that's below it.
   prove product == (product +% eight) <<% 8
   adding_has_no_carries(product, eight, k)
 }
@@ -47,9 +46,8 @@ proof fn place_from_counts(counted: Counted, block: Int, k: Int) {
   claim 0 <= place < 64
   claim counted.counts[at] + (counted.selected[at] & lower_bits[k]).count_ones() == place
 
-  prove lower_bits[k] == (u8(1) << (k % 8)) - 1 by { cases k }
+  prove lower_bits[k] == (u8(1) << (k % 8)) - 1
   planes.rank_grows(counted.selected, 64 * block, 64 * block + k)
-  planes.mask_of_8(counted.selected, at)
   planes.mask_counts(counted.selected[at], 8, counted.selected, 8 * at, k % 8)
   planes.ones_below(counted.selected[at], k % 8)
 }
@@ -72,9 +70,7 @@ proof fn place_from_the_end(selected: Plane, pair: Int, half: Int, k: Int) {
   claim if is_set(selected, first + k) { later > 0 }
 
   whole = u32(0xffff) << (16 * half)
-  prove half_bits[half][k] == whole and bits_from[half][k] == whole & (whole <<% k) by {
-    cases half, k
-  }
+  prove half_bits[half][k] == whole and bits_from[half][k] == whole & (whole <<% k)
 
   counts_from_the_end(selected, pair, half, k)
   planes.place_is_before(selected, first + k, first + 16)
@@ -95,7 +91,6 @@ proof fn counts_from_the_end(selected: Plane, pair: Int, half: Int, k: Int) {
   } else {
     counts_from_the_end(selected, pair, half, k + 1)
     planes.mask_of_32(selected, 4 * pair)
-    prove has_bit(bits, 16 * half + k) == is_set(selected, first + k)
     one_more_word(bits, half, k)
   }
 }
@@ -103,7 +98,5 @@ proof fn counts_from_the_end(selected: Plane, pair: Int, half: Int, k: Int) {
 proof fn one_more_word(bits: u32, half: Int, k: Int) {
   require 0 <= half < 2, 0 <= k < 16
   claim counted_place(bits, half, k) + Int(has_bit(bits, 16 * half + k))
-      == counted_place(bits, half, k + 1) by {
-    cases half, k
-  }
+    == counted_place(bits, half, k + 1)
 }

@@ -45,8 +45,6 @@ proof fn tables_are_right(mask: u8, k: Int) {
   prove is_entry_right(mask, k)
 
   planes.ones_below(mask, k)
-  prove (mask & ((u8(1) << k) - 1)).count_ones() == count_ones(mask, k)
-  prove (mask & ((u8(1) << k) - 1)).count_ones() < mask.count_ones() by bits
 }
 
 // Whether the selected words from the `first` on are in their places, after the tags.
@@ -86,11 +84,8 @@ proof fn group_of_words(
     if i < 8 * group + 8 {
       k = i - 8 * group
       planes.mask_counts(selected[group], 8, selected, 8 * group, k)
-      prove has_bit(selected[group], k)
-      prove after.load_le32(end - 32 + 4 * back_place(selected[group], k)) == word_at(page, i)
     } else {
       planes.rank_grows(selected, 8 * group + 8, i)
-      prove word_at(after, 64 + rank(selected, i)) == word_at(before, 64 + rank(selected, i))
     }
   }
 }
@@ -100,34 +95,4 @@ proof fn still_squeezed(first: [u8], selected: [u8], before: [u8], after: [u8], 
   require is_squeezed(first, selected, before, count)
   require only_changes(before, after, 2 * rank(selected, count), after.size)
   claim is_squeezed(first, selected, after, count)
-
-  prove every i in 0..count {
-    if is_set(selected, i) { short_at(after, rank(selected, i)) == short_at(first, i) }
-  } by {
-    planes.place_is_before(selected, i, count)
-  }
-}
-
-proof fn group_of_shorts(first: [u8], selected: Plane, group: Int, moved: [u8; 16], after: Shorts) {
-  spec at = 2 * rank(selected, 8 * group)
-
-  require 0 <= group < 128, is_squeezed(first, selected, after, 8 * group)
-  require every i in at..at + 16 { after[i] == moved[i - at] }
-  require every k in 0..8 {
-    if has_bit(selected[group], k) {
-      short_at(moved, count_ones(selected[group], k)) == short_at(first, 8 * group + k)
-    }
-  }
-
-  claim is_squeezed(first, selected, after, 8 * group + 8)
-
-  planes.mask_of_8(selected, group)
-  prove every i in 8 * group..8 * group + 8 {
-    if is_set(selected, i) { short_at(after, rank(selected, i)) == short_at(first, i) }
-  } by {
-    k = i - 8 * group
-    planes.mask_counts(selected[group], 8, selected, 8 * group, k)
-    prove has_bit(selected[group], k)
-    prove short_at(after, rank(selected, i)) == short_at(moved, count_ones(selected[group], k))
-  }
 }

@@ -68,25 +68,12 @@ proof fn skip_to_next(left: u64, plane: [u8], first: Int, done: Int, next: Int) 
   claim every i in first + done..first + next { not is_set(plane, i) }
   claim rank(plane, first + next) == rank(plane, first + done)
   claim rank(plane, first + next) < rank(plane, 1024)
-
-  prove every i in first + done..first + next { not is_set(plane, i) } by {
-    prove not has_bit(left, i - first)
-  }
-
-  planes.none_between(plane, first + done, first + next)
-  planes.place_is_before(plane, first + next, 1024)
 }
 
 proof fn skip_to_end(plane: [u8], first: Int, done: Int) {
   require is_left(0, plane, first, done), first >= 0
   claim every i in first + done..first + 64 { not is_set(plane, i) }
   claim rank(plane, first + 64) == rank(plane, first + done)
-
-  prove every i in first + done..first + 64 { not is_set(plane, i) } by {
-    prove not has_bit(0, i - first)
-  }
-
-  planes.none_between(plane, first + done, first + 64)
 }
 
 proof fn position_is_at_bit(packed: [u8], i: Int, bit: Int) {
@@ -97,7 +84,6 @@ proof fn position_is_at_bit(packed: [u8], i: Int, bit: Int) {
   place = rank(matches_in(packed), i)
   planes.place_is_before(matches_in(packed), i, 1024)
   prove model.byte_at(model.positions_in(packed), place / 2) == packed[bit / 8]
-  cases place % 2
 }
 
 proof fn low_bits_are_at_bit(packed: [u8], i: Int, bit: Int) {
@@ -110,7 +96,6 @@ proof fn low_bits_are_at_bit(packed: [u8], i: Int, bit: Int) {
   planes.place_is_before(partial_in(packed), i, 1024)
   prove model.byte_at(model.low_bits_in(packed), 10 * place / 8) == packed[bit / 8]
   prove model.byte_at(model.low_bits_in(packed), 10 * place / 8 + 1) == packed[bit / 8 + 1]
-  prove bit % 8 == 10 * place % 8
   prove u32(packed.load_le16(bit / 8)) == u32(packed[bit / 8]) | (u32(packed[bit / 8 + 1]) << 8)
 }
 
@@ -124,5 +109,4 @@ proof fn routes_give_word(block: Block, packed: [u8], dictionary: Dictionary, fi
   claim block.targets[k] == if is_used(packed, i) { position_at(packed, i) } else { discard_entry }
 
   planes.follow_tags(matches_in(packed), model.differs_in(packed), i)
-  cases is_set(matches_in(packed), i), is_set(model.differs_in(packed), i)
 }
