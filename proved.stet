@@ -1,4 +1,4 @@
-// The rule that involves both directions. This file has no "pub module" line, so the package's
+// The rules that involve both directions. This file has no "pub module" line, so the package's
 // users can't import it.
 
 import ./codec/round_trip
@@ -24,4 +24,28 @@ pub fn comes_back_into(page: [u8], edit output: [u8], edit restored: [u8]) -> Bo
   decompress_into(output[..size], edit restored) catch _ { return false }
   proof round_trip.restoring_undoes_compressing(page, output[..size], restored)
   restored == page
+}
+
+// A compressed page that has lost any of its last bytes is refused.
+pub fn is_refused_when_cut(page: [u8], lost: Size) -> Bool {
+  require page.size == 4096, lost > 0
+  claim result
+
+  compressed = compress(page)
+  cut = compressed[..max(0, compressed.size - lost)]
+  proof round_trip.no_page_begins_another(cut, compressed)
+  _ = decompress(cut) catch _ { return true }
+  false
+}
+
+// So is one that has anything after it, even another page.
+pub fn is_refused_when_extended(page: [u8], input: [u8]) -> Bool {
+  require page.size == 4096
+  claim result
+
+  compressed = compress(page)
+  if input.size == compressed.size or not input.starts_with(compressed) { return true }
+  proof round_trip.no_page_begins_another(compressed, input)
+  _ = decompress(input) catch _ { return true }
+  false
 }

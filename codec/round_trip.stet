@@ -1,4 +1,5 @@
-// Proves of model.stet that restoring undoes compressing. Nothing here is about the code.
+// Proves of model.stet that restoring undoes compressing, and that a page has only one size.
+// Nothing here is about the code.
 
 import ./model {
   change_at, differs_in, does_differ, does_match, hash, is_packing, is_set, is_unpacking, is_used,
@@ -53,4 +54,15 @@ proof fn word_comes_back(page: [u8], packed: [u8], i: Int) {
 proof fn same_words(a: [u8], b: [u8]) {
   require a.size == 4096, b.size == 4096, every i in 0..1024 { word_at(a, i) == word_at(b, i) }
   claim a == b
+}
+
+// The marker and the tags give a page's size, so two pages that begin alike end together.
+pub proof fn no_page_begins_another(short: [u8], long: [u8]) {
+  require short.size < long.size, short == long[..short.size]
+  claim not (model.is_one_page(short) and model.is_one_page(long))
+
+  if short.size >= 257 {
+    prove matches_in(short[1..]) == matches_in(long[1..])
+    prove differs_in(short[1..]) == differs_in(long[1..])
+  }
 }
