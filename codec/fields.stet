@@ -27,7 +27,6 @@ pub inline fn pack_nibbles(numbers: Shorts, edit packed: [u8]) {
   for row in 0..(packed.size + 15) / 16 {
     pairs = load_row(numbers, row_size * row)
     joined = row_of(k => (pairs[k] & 0x0f) | ((pairs[k] >> 12) & 0xf0))
-    prove every k in 0..16 { u8.wrap(joined[k]) == nibble_pair(numbers, 16 * row + k) }
     for k in 0..16 {
       invariant every at in 0..16 * row + k { byte_at(bytes, at) == nibble_pair(numbers, at) }
 
@@ -36,7 +35,6 @@ pub inline fn pack_nibbles(numbers: Shorts, edit packed: [u8]) {
   }
 
   packed.copy_from(bytes[..packed.size])
-  prove every j in 0..2 * packed.size { nibble_at(packed, j) == short_at(numbers, j) & 15 }
 }
 
 // Unpacks the last `size` bytes of `packed`, so that each nibble is a byte at the end of `nibbles`.

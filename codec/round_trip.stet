@@ -60,9 +60,4 @@ proof fn same_words(a: [u8], b: [u8]) {
 pub proof fn no_page_begins_another(short: [u8], long: [u8]) {
   require short.size < long.size, short == long[..short.size]
   claim not (model.is_one_page(short) and model.is_one_page(long))
-
-  if short.size >= 257 {
-    prove matches_in(short[1..]) == matches_in(long[1..])
-    prove differs_in(short[1..]) == differs_in(long[1..])
-  }
 }

@@ -52,7 +52,6 @@ inline fn find_positions(packed: [u8], tags: Tags, edit positions: Positions, ed
 
   spec new_start = new_list_end - new_count
   spec match_start = match_list_end - 2 * section_size
-  prove has_lists(packed, scratch, new_start, match_start)
 
   counted_new = Counted(new_words)
   counted_matches = Counted(tags.matches)

@@ -64,6 +64,6 @@ proof fn number_in_word(packed: [u8], start: Int, j: Int, at: Int, shift: u32) {
   word = packed.load_le32(at)
   byte = (Int(shift) + 4) / 8
   prove start + 10 * j / 8 == at + byte and 10 * j % 8 == (Int(shift) + 4) % 8 and shift % 2 == 0
-  prove byte_at(packed[start..], 10 * j / 8) == byte_of(word, byte) by { cases byte }
+  prove byte_at(packed[start..], 10 * j / 8) == byte_of(word, byte)
   prove byte_at(packed[start..], 10 * j / 8 + 1) == byte_of(word, byte + 1)
 }
