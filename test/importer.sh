@@ -24,4 +24,4 @@ out/main | grep 'restored: true'
 
 use_program strict.stet
 release
-out/main | grep -x '773 bytes'
+out/main | grep -x '773 bytes for a page of 7s'
