@@ -38,6 +38,7 @@ pub Damaged is Shown {
 // Returns a page's compressed bytes.
 pub fn compress(page: [u8]) -> List<u8> {
   require page.size == page_size
+  claim result.size <= max_compressed_size
   claim result.size < page_size or result == [stored_marker] + page
   claim is_compressed(page, result)
 
@@ -49,7 +50,8 @@ pub fn compress(page: [u8]) -> List<u8> {
 // Returns the page that `compressed` holds.
 pub fn decompress(compressed: [u8]) -> List<u8> fails Damaged {
   claim succeeds == is_one_page(compressed)
-  claim if succeeds { result.size == page_size and is_restored(compressed, result) }
+  claim if succeeds { result.size == page_size }
+  claim if succeeds { is_restored(compressed, result) }
   claim if succeeds and compressed[0] == stored_marker { result == compressed[1..] }
   claim terminates
 
@@ -62,6 +64,9 @@ pub fn decompress(compressed: [u8]) -> List<u8> fails Damaged {
 // rest of `output` is left as it was.
 pub fn compress_into(page: [u8], edit output: [u8]) -> Size {
   require page.size == page_size, output.size >= max_compressed_size
+
+  // A user's `must not panic` can only rely on a size that has a short claim to itself.
+  claim result <= max_compressed_size
 
   // The page shrinks, or else it's stored as it is after one byte.
   claim 1 <= result < page_size

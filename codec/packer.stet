@@ -18,6 +18,7 @@ import ./tagger
 pub simd fn pack(page: [u8], edit output: [u8]) -> Size? {
   require page.size == page_size
   claim (result is none) == (model.size_when_packed(page) > output.size)
+  claim if result is some(size) { size <= output.size }
   claim if result is some(size) {
     size == model.size_when_packed(page) and model.is_packing(page, output[..size])
   }

@@ -18,7 +18,9 @@ pub inline fn squeeze_words(page: [u8], selected: Plane, edit output: [u8]) {
   claim model.has_new_words(page, selected, output[tags_size..])
 
   var end = output.size, first = plane_size
-  while end > tags_size {
+
+  // The words never outlast the plane, but a user's `must not panic` needs the test to see that.
+  while end > tags_size and first >= 4 {
     // No claim needs this, but it keeps guards out of the loop.
     invariant end <= output.size and first <= plane_size
     invariant first >= 0 and first % 4 == 0 and end == tags_size + 4 * rank(selected, 8 * first)
