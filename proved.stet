@@ -1,5 +1,9 @@
-// The rules that involve both directions. This file has no "pub module" line, so the package's
-// users can't import it.
+// The rules as a caller sees them. This file has no "pub module" line, so the package's users can't
+// import it.
+
+// A claim says nothing of a call that panics, so without this, a new `require` in the package would
+// quietly narrow these rules.
+must not panic
 
 import ./codec/round_trip
 import ./pagepress { compress, compress_into, decompress, decompress_into }
@@ -24,6 +28,17 @@ pub fn comes_back_into(page: [u8], edit output: [u8], edit restored: [u8]) -> Bo
   decompress_into(output[..size], edit restored) catch _ { return false }
   proof round_trip.restoring_undoes_compressing(page, output[..size], restored)
   restored == page
+}
+
+// Any input at all is either accepted by both ways of restoring, or refused by both.
+pub fn is_answered(input: [u8], edit page: [u8]) -> Bool {
+  require page.size == 4096
+  claim result
+
+  var is_refused = false
+  decompress_into(input, edit page) catch _ { is_refused = true }
+  _ = decompress(input) catch _ { return is_refused }
+  not is_refused
 }
 
 // A compressed page that has lost any of its last bytes is refused.

@@ -19,7 +19,7 @@ pub fn compress_both_ways(page: [u8]) -> List<u8> {
 
 pub fn restore_both_ways(input: [u8]) -> Text {
   var page = [u8(0); page_size]
-  pagepress.decompress_into(input, edit page) catch e { return "{e}" }
+  pagepress.decompress_into(input, edit page) catch _ {}
   restored = pagepress.decompress(input) catch e { return "{e}" }
   page.copy_from(restored)
   "a page of {page[0]}s"
