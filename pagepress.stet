@@ -11,7 +11,9 @@ must terminate
 must be proved
 
 import ./codec/format { blank_marker, packed_marker, stored_marker }
-import ./codec/model { is_compressed, is_one_page, is_restored }
+import ./codec/model {
+  has_unknown_marker, is_compressed, is_one_page, is_restored, is_too_long, is_too_short,
+}
 import ./codec/packer
 import ./codec/unpacker
 
@@ -50,6 +52,9 @@ pub fn compress(page: [u8]) -> List<u8> {
 // Returns the page that `compressed` holds.
 pub fn decompress(compressed: [u8]) -> List<u8> fails Damaged {
   claim succeeds == is_one_page(compressed)
+  claim if is_too_short(compressed) { fails :truncated }
+  claim if is_too_long(compressed) { fails :trailing_bytes }
+  claim if has_unknown_marker(compressed) { fails :unknown_marker(byte) and byte == compressed[0] }
   claim if succeeds { result.size == page_size }
   claim if succeeds { is_restored(compressed, result) }
   claim if succeeds and compressed[0] == stored_marker { result == compressed[1..] }
@@ -96,6 +101,9 @@ pub fn compress_into(page: [u8], edit output: [u8]) -> Size {
 pub fn decompress_into(compressed: [u8], edit page: [u8]) fails Damaged {
   require page.size == page_size
   claim succeeds == is_one_page(compressed)
+  claim if is_too_short(compressed) { fails :truncated }
+  claim if is_too_long(compressed) { fails :trailing_bytes }
+  claim if has_unknown_marker(compressed) { fails :unknown_marker(byte) and byte == compressed[0] }
   claim if succeeds { is_restored(compressed, page) } else { page == old page }
   claim if succeeds and compressed[0] == stored_marker { page == compressed[1..] }
   claim never allocates

@@ -41,7 +41,7 @@ pub fn is_answered(input: [u8], edit page: [u8]) -> Bool {
   not is_refused
 }
 
-// A compressed page that has lost any of its last bytes is refused.
+// A compressed page that has lost any of its last bytes is refused, and for that reason.
 pub fn is_refused_when_cut(page: [u8], lost: Size) -> Bool {
   require page.size == 4096, lost > 0
   claim result
@@ -49,7 +49,7 @@ pub fn is_refused_when_cut(page: [u8], lost: Size) -> Bool {
   compressed = compress(page)
   cut = compressed[..max(0, compressed.size - lost)]
   proof round_trip.no_page_begins_another(cut, compressed)
-  _ = decompress(cut) catch _ { return true }
+  _ = decompress(cut) catch e { return e is :truncated }
   false
 }
 
@@ -61,6 +61,6 @@ pub fn is_refused_when_extended(page: [u8], input: [u8]) -> Bool {
   compressed = compress(page)
   if input.size == compressed.size or not input.starts_with(compressed) { return true }
   proof round_trip.no_page_begins_another(compressed, input)
-  _ = decompress(input) catch _ { return true }
+  _ = decompress(input) catch e { return e is :trailing_bytes }
   false
 }

@@ -261,6 +261,29 @@ pub spec fn is_one_page(bytes: [u8]) -> Bool {
   }
 }
 
+// The next three are the ways in which bytes can fail to be one page.
+pub spec fn is_too_short(bytes: [u8]) -> Bool {
+  packed = after_marker(bytes)
+  match bytes.first() {
+    none => true
+    some(1) => bytes.size < 4097
+    some(2) => packed.size < 256 or packed.size < low_bits_end(packed)
+    else => false
+  }
+}
+
+pub spec fn is_too_long(bytes: [u8]) -> Bool {
+  packed = after_marker(bytes)
+  match bytes.first() {
+    some(0) => bytes.size > 1
+    some(1) => bytes.size > 4097
+    some(2) => packed.size > low_bits_end(packed)
+    else => false
+  }
+}
+
+pub spec fn has_unknown_marker(bytes: [u8]) -> Bool { byte_at(bytes, 0) > 2 }
+
 pub spec fn is_restored(bytes: [u8], page: [u8]) -> Bool {
   match bytes.first() {
     some(0) => page.size == 4096 and is_blank(page)

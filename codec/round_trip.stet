@@ -60,4 +60,6 @@ proof fn same_words(a: [u8], b: [u8]) {
 pub proof fn no_page_begins_another(short: [u8], long: [u8]) {
   require short.size < long.size, short == long[..short.size]
   claim not (model.is_one_page(short) and model.is_one_page(long))
+  claim if model.is_one_page(long) { model.is_too_short(short) }
+  claim if model.is_one_page(short) { model.is_too_long(long) }
 }
