@@ -1,12 +1,14 @@
 #!/bin/sh
-# Adds the package to a new project and releases programs there, as a user would.
+# Adds the package to a new project and builds programs there, as a user would.
 set -e
 package=$PWD
 folder=$(mktemp -d)
 trap 'rm -rf "$folder"' EXIT
 
 # Makes one of the programs in tests/ the project's own.
-use_program() { sed 's|^import pagepress|import local/pagepress|' "$package/tests/$1" > src/main.stet; }
+use_program() {
+  sed 's|^import pagepress|import local/pagepress|' "$package/tests/$1" > src/main.stet
+}
 
 # Its proofs use every core, and test/large.sh may be timing itself.
 release() { nice stet release --no-tests > release.log 2>&1 || { cat release.log; exit 1; }; }
@@ -22,6 +24,23 @@ release
 if grep 'has_vectors' release.log; then exit 1; fi
 out/main | grep 'restored: true'
 
+# This instruction counts a row's leading zeros, which only the code for AVX-512 does.
+if [ "$(uname -m)" = x86_64 ]; then
+  objdump -d out/main | awk '/>:$/ { name = $2 } /vplzcntd/ { print name }' > by_rows.txt
+  for name in packer.pack unpacker.unpack; do
+    grep -qF "<$name#" by_rows.txt || { echo "$name has lost its code for AVX-512"; exit 1; }
+  done
+fi
+
 use_program strict.stet
 release
 out/main | grep -x '773 bytes for a page of 7s'
+
+# A user's plain build goes a word at a time even with AVX-512, so it's machine code that no other
+# script runs. Nor does any other run a release.
+use_program odd_input.stet
+cp "$package/tests/pages.stet" "$package/tests/plain.stet" src
+nice stet build
+tmp/main
+release
+out/main
