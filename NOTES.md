@@ -1,7 +1,7 @@
 # Notes
 
 ## Open questions
-- SPEC.md refuses input "that can't decode to exactly one page", and asks for no checksum. So damage that leaves a page's size right, such as a flipped bit in a stored word, gives a wrong page and isn't noticed. Should it be? A checksum would make the marker larger.
+- SPEC.md refuses input "that can't decode to exactly one page", and asks for no checksum. So damage that leaves a page's size right, such as a flipped bit in a stored word, gives a wrong page and isn't noticed. On a sample heap's packed page, that's nine flipped bits in ten. Should it be noticed? A checksum would make the marker larger.
 - A program that adds this package gets the AVX-512 speed from `stet release`, but not from a plain `stet build`, where Stet tells an added package that there's no AVX-512. Is that acceptable? The other choice is to use the code for AVX-512 wherever the package can't tell, which would slow those programs' development builds, and their plain builds on other processors.
 
 ## Rules that must always hold
@@ -12,6 +12,7 @@
 5. Compressing and restoring use only fixed scratch memory, about 5 KiB of stack, and write nothing outside the page or the compressed bytes.
 6. Heaps of zeros, small integers and nearby pointers take about half the space, and a few hundred megabytes take no more than seconds, even in a development build.
 7. Every processor and every kind of build gives the same bytes.
+8. A program that says `must not panic` can use the package.
 
 ## Other rules
 - Words are read as little-endian on every machine.

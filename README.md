@@ -69,19 +69,19 @@ These hold for every page and every input, with AVX-512 and without it. They ass
 - Every page comes back byte for byte, whether it's blank, packed or stored, and whatever your buffers held before (proved.stet).
 - Compressing writes what the format gives for that page alone, in the number of bytes that its tags call for. A page either shrinks, or is stored as it is after one byte, which happens only if packing wouldn't shrink it.
 - Input is accepted exactly when it's a known marker and then as many bytes as the marker and the tags call for. So a compressed page that's cut short, or has anything after it, is refused.
+- A refusal gives the true reason: too few bytes, too many, or the marker that isn't known.
 - Whatever is accepted is restored as the format says, even a packed page that this package would never write.
 - No call panics or runs forever, however its input is damaged.
 - Refused input leaves your page as it was, and `compress_into` leaves the rest of your buffer as it was.
-- `compress_into` and `decompress_into` never allocate. The other two allocate their results, so they can run out of memory.
+- `compress_into` and `decompress_into` never allocate. The compiler checks that in this package's own native build, and not in yours or in JavaScript. The other two allocate their results, so they can run out of memory.
 
 "The format" there is codec/model.stet, which says it a word at a time and shares no code with the package. The proofs are about the source, and stop short of the compiler and the processor. A few indexes that are proved safe are checked at run time as well.
 
 ## What's only tested
 - That the format is the one that codec/format.stet describes. The code is compared with a plain version that was written from that description (tests/plain.stet), and with a page that was packed by hand.
-- Which of the three reasons a refusal gives.
 - The machine code, with AVX-512 and with `--no-avx512`. On a machine without AVX-512, both runs test the second. No test covers a processor without AVX2, or one that isn't x86-64.
   - It writes the same bytes as the package's first version did, on the 256 MiB of bench/day.stet (test/day.sh).
-  - It agrees with the plain version on 54,000 inputs, most of them damaged or never written by this package, and writes nothing around its buffers (test/odd_input.sh).
+  - It agrees with the plain version on 54,000 inputs, most of them damaged or never written by this package, and writes nothing around its buffers (test/odd_input.sh). So do the plain build and the release of a program that adds the package (test/importer.sh).
 - The sample heaps take about half the space, and 512 MiB of them go there and back in under ten seconds, in both those builds and in a development build (test/large.sh). The other speeds above were measured by hand.
 - In those three builds, the compiler counts at most 5 KiB of stack for `compress_into` and `decompress_into` (test/stack.sh). That leaves out the C library's `memmove` and the like, for which a release allows about 1 KiB more.
-- The example at the top can be released, and keeps the code for AVX-512 (test/importer.sh).
+- The example at the top can be released, and keeps the code for AVX-512. A program that says `must not panic` can make all four calls, and rely on the sizes that they return (test/importer.sh).
