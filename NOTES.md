@@ -1,8 +1,7 @@
 # Notes
 
 ## Open questions
-- SPEC.md refuses input "that can't decode to exactly one page", and asks for no checksum. So damage that leaves a page's size right, such as a flipped bit in a stored word, gives a wrong page and isn't noticed. On a sample heap's packed page, that's nine flipped bits in ten. Should it be noticed? A checksum would make the marker larger.
-- A program that adds this package gets the AVX-512 speed from `stet release`, but not from a plain `stet build`, where Stet tells an added package that there's no AVX-512. Is that acceptable? The other choice is to use the code for AVX-512 wherever the package can't tell, which would slow those programs' development builds, and their plain builds on other processors.
+None.
 
 ## Rules that must always hold
 1. Every page comes back byte for byte.
@@ -12,9 +11,15 @@
 5. Compressing and restoring use only fixed scratch memory, about 5 KiB of stack, and write nothing outside the page or the compressed bytes.
 6. Heaps of zeros, small integers and nearby pointers take about half the space, and a few hundred megabytes take no more than seconds, even in a development build.
 7. Every processor and every kind of build gives the same bytes.
-8. A program that says `must not panic` can use the package.
+8. A program that says `must not panic` can use the package, including the store.
+9. A suspended application comes back byte for byte, whatever has been suspended, replaced, resumed or discarded around it.
+10. No room is ever lost. A store's free room is always its empty room less the costs of what it holds, and a heap is accepted exactly when its cost fits, however scattered the free room is.
+11. A refused call changes nothing, in the store or in my buffer.
+12. All that a store keeps fits in its size plus 1 KiB, taken when it's made. Suspending, resuming, reading and discarding use only fixed scratch memory, and take time by the size of the applications concerned, whichever numbers I choose. Only room limits how many it holds.
+13. A heap's cost depends on the heap alone. It's at least the sum of its pages' compressed sizes, and at most 3% more, plus 4 bytes a page, plus 1 KiB. An empty store of 64 KiB or more has at least 97% of its size as room.
 
 ## Other rules
 - Words are read as little-endian on every machine.
 - A packed page that this package would never write is still restored if its size is right. Its padding bits are ignored, a dictionary entry that was never filled is zero, and it may be larger than 4,097 bytes.
-- In the demo, each compressed page also takes two bytes of the organiser's memory for its size, and the count stops at the first application that doesn't fit.
+- A page before a heap's start and a page past its end are refused with the same reason.
+- In the demo, the count stops at the first application that doesn't fit, and has to reach 75.
