@@ -1,0 +1,30 @@
+import ../tests/pages { blank_page, mixed_page, noise_page }
+import ./header { Header }
+import ./pool { blocks_for }
+
+fn check_every_run_of_pages(heap: [u8]) {
+  count = blocks_for(stored_size(heap))
+  var pool = Pool(260 * count)
+  head = pool.start_chain(Header { number: 0, page_count: 0, size: 0 })
+  write(edit pool, head, heap)
+  expect pool.free_count == 0
+
+  for first in 0..heap.size / page_size {
+    var output = List.filled(heap.size - first * page_size, u8(0xa5))
+    read(pool, head, first, edit output)
+    expect output == heap[first * page_size..]
+  }
+}
+
+test "a page takes two bytes more than its compressed size" {
+  expect stored_size(blank_page()) == 3 and stored_size(blank_page() + noise_page(1)) == 4102
+}
+
+test "a heap takes just the blocks that its size calls for, and is read from any page" (seed: Int) {
+  check_every_run_of_pages(mixed_page(seed) + blank_page() + noise_page(seed) + mixed_page(~seed))
+}
+
+test "a page's size can cross from one block to the next" {
+  // The blank pages take 255 bytes.
+  check_every_run_of_pages(List.filled(85 * page_size, u8(0)) + noise_page(1) + mixed_page(1))
+}
