@@ -1,7 +1,7 @@
 // Compresses pointer-filled memory pages against a tiny dictionary of recent words.
 //
 // The format is described in codec/format.stet. It has no checksum, so a flipped bit can give a
-// wrong page.
+// wrong page. A Store keeps whole heaps of such pages, in a fixed amount of memory.
 
 pub module
 
@@ -16,11 +16,18 @@ import ./codec/model {
 }
 import ./codec/packer
 import ./codec/unpacker
+import ./store/store
 
 pub const page_size = format.page_size
 
 // The size of a page that won't shrink, which is stored as it is after a one-byte marker.
 pub const max_compressed_size = page_size + 1
+
+// Keeps suspended applications in a fixed amount of memory. Its calls are in store/store.stet.
+pub type Store = store.Store
+
+// Why a Store refused a call.
+pub type Refused = store.Refused
 
 const all_zeros = [u8(0); page_size]
 

@@ -10,6 +10,8 @@ const number_bits = 32
 
 pub type Index { root: u32 = no_block }
 
+pub fn Index.new() -> Index { Index {} }
+
 // A place in the tree, and the head that's there, if any. The root's place has no parent.
 type Place { parent: u32, is_right: Bool, head: u32 }
 

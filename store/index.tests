@@ -1,6 +1,6 @@
 // Each of these is added if it's missing, and removed if it's there.
 fn toggle_all(numbers: [u32]) {
-  var pool = Pool(260 * numbers.size), index = Index {}, heads = Map<u32, u32>()
+  var pool = Pool(260 * numbers.size), index = Index(), heads = Map<u32, u32>()
   all = Set.of(numbers)
   for number in numbers {
     if heads.swap_remove(number) is some(head) {

@@ -6,6 +6,8 @@ import ./pool { Pool }
 
 pub type Queue { oldest: u32 = no_block, newest: u32 = no_block }
 
+pub fn Queue.new() -> Queue { Queue {} }
+
 pub fn Queue.push(edit self, edit pool: Pool, head: u32) {
   newest = @newest
   @join(edit pool, newest, head)

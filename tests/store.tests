@@ -1,0 +1,147 @@
+// The store as a caller sees it, in the cases that its owner gave.
+
+import pagepress { Refused, Store, compress }
+import ./pages { blank_page, page_of }
+
+fn pointer_page() -> List<u8> {
+  page_of(List.filled_by(1024, i => u32(0x2000_0000 + 4 * (i + 1))))
+}
+
+// Noise pages `first` to `last`, none of which shrinks.
+fn noise(first: Int, last: Int) -> List<u8> {
+  var heap = List<u8>()
+  for word in 1024 * first..1024 * (last + 1) { heap.put_le32(u32(1024 * (word + 1))) }
+  heap
+}
+
+fn small_store() -> Store { Store(64 << 10) }
+
+fn buffer_of(size: Size) -> List<u8> { List.filled(size, u8(0xa5)) }
+
+fn expect_back(edit store: Store, number: u32, heap: [u8]) {
+  var buffer = buffer_of(heap.size)
+  store.resume(number, edit buffer)
+  expect buffer == heap
+}
+
+test "the cases' pages have the sizes that they assume" {
+  expect compress(pointer_page()).size == 2061 and compress(noise(15, 15)).size == 4097
+}
+
+test "an application is suspended, read and resumed" {
+  var store = small_store(), page = buffer_of(4096)
+  empty_room = store.free_room()
+  heap = blank_page() + pointer_page() + noise(0, 0)
+  quoted = Store.cost_of(heap)
+  store.suspend(7, heap)
+  expect store.page_count(7) == 3 and store.cost(7) == quoted and 6159 <= quoted <= 7379
+  expect store.free_room() == empty_room - quoted
+
+  store.read_page(7, 1, edit page)
+  expect page == pointer_page()
+  expect store.read_page(7, 3, edit page) fails :no_such_page
+
+  expect_back(edit store, 7, heap)
+  expect store.numbers().is_empty() and store.free_room() == empty_room
+  var buffer = buffer_of(heap.size)
+  expect store.resume(7, edit buffer) fails :not_there
+}
+
+test "the room of the heap that's replaced counts as free" {
+  var store = small_store()
+  store.suspend(1, noise(0, 7))
+  expected = Store.cost_of(noise(8, 15)) - store.free_room()
+  expect store.suspend(2, noise(8, 15)) fails :no_room(lacking) and lacking == expected
+
+  store.suspend(1, noise(8, 15))
+  store.suspend(1, noise(0, 13))
+  expect_back(edit store, 1, noise(0, 13))
+}
+
+test "a replacement that doesn't fit leaves the old heap" {
+  var store = small_store()
+  store.suspend(1, noise(0, 7))
+  store.suspend(2, blank_page())
+  room = store.free_room()
+  expected = Store.cost_of(noise(0, 15)) - room - store.cost(1)
+  expect store.suspend(1, noise(0, 15)) fails :no_room(lacking) and lacking == expected
+  expect store.numbers() == [1, 2] and store.free_room() == room
+  expect_back(edit store, 1, noise(0, 7))
+}
+
+test "scattered room is as good as any" {
+  var store = small_store(), count = u32(0)
+  empty_room = store.free_room()
+  loop {
+    store.suspend(count, noise(0, 0)) catch :no_room(_) { break }
+    count += 1
+  }
+
+  expect count == empty_room / Store.cost_of(noise(0, 0)) and count >= 12
+  for number in 0..count by 2 { store.discard(number) }
+  store.suspend(100, noise(1, 4))
+  expect_back(edit store, 100, noise(1, 4))
+  for number in 1..count by 2 { expect_back(edit store, number, noise(0, 0)) }
+  expect store.free_room() == empty_room
+}
+
+test "replacing makes an application the newest, and reading doesn't move it" {
+  var store = small_store(), page = buffer_of(4096)
+  for number in [5, 0, u32.max_value(), 9] { store.suspend(number, pointer_page()) }
+  store.read_page(5, 0, edit page)
+  store.suspend(0, blank_page() + blank_page())
+  store.discard(9)
+  expect store.numbers() == [5, 4_294_967_295, 0]
+  expect store.discard(9) fails :not_there
+}
+
+test "a refusal gives the first reason that applies, and changes nothing" {
+  var store = small_store(), buffer = buffer_of(12_288)
+  heap = pointer_page() + pointer_page()
+  store.suspend(3, heap)
+  for size in [0, 4095, 4097] {
+    expect store.suspend(3, buffer[..size]) fails :wrong_size
+    expect Store.cost_of(buffer[..size]) fails :wrong_size
+  }
+
+  expect store.suspend(3, noise(0, 20) + [0]) fails :wrong_size
+  expect store.resume(3, edit buffer[..4096]) fails :wrong_size
+  expect store.resume(3, edit buffer) fails :wrong_size
+  expect store.read_page(3, 0, edit buffer[..4095]) fails :wrong_size
+  expect store.read_page(3, 0, edit buffer[..8192]) fails :wrong_size
+  for page_number in [2, -1, 1 << 32, Int.min_value(), Int.max_value()] {
+    expect store.read_page(3, page_number, edit buffer[..4095]) fails :no_such_page
+  }
+
+  expect store.resume(4, edit buffer[..1]) fails :not_there
+  expect store.read_page(4, -1, edit buffer[..1]) fails :not_there
+  expect store.page_count(4) fails :not_there
+  expect store.cost(4) fails :not_there
+  expect buffer == buffer_of(12_288)
+  expect_back(edit store, 3, heap)
+}
+
+test "10,000 blank pages fit in 64 KiB" {
+  var store = small_store()
+  heap = List.filled(40_960_000, u8(0))
+  expect 10_000 <= Store.cost_of(heap) <= 51_324
+  store.suspend(1, heap)
+  expect_back(edit store, 1, heap)
+}
+
+// test/store.sh makes the store of 1 GiB.
+test "a store's size is from 0 to 1 GiB" {
+  var store = Store(0)
+  expect store.free_room() == 0 and store.numbers().is_empty()
+  cost = Store.cost_of(blank_page())
+  expect store.suspend(1, blank_page()) fails :no_room(lacking) and lacking == cost
+  expect Store(each(-1, (1 << 30) + 1, Int.min_value(), Int.max_value())) fails :bad_store_size
+}
+
+test "a refusal says what's wrong" {
+  expect "{Refused.bad_store_size}" == "a store's size has to be from 0 to 1 GiB"
+  expect "{Refused.not_there}" == "no application is suspended under that number"
+  expect "{Refused.no_such_page}" == "the application has no such page"
+  expect "{Refused.wrong_size}" == "the heap or the buffer is the wrong size"
+  expect "{Refused.no_room(512)}" == "the store lacks 512 bytes of room"
+}
