@@ -7,6 +7,6 @@ test "about twice as many applications fit, and they all come back" {
   expect code == 0
 
   lines = stdout.out.utf8_lossy()
-  expect lines.contains("  40 as they are\n  77 compressed")
-  expect lines.ends_with("All 77 came back byte for byte.\n")
+  expect lines.contains("  40 as they are\n  75 compressed")
+  expect lines.ends_with("After 1,000 switches, all 75 came back byte for byte.\n")
 }

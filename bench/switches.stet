@@ -1,0 +1,99 @@
+// Times the store at its real sizes, and checks every byte that comes back.
+
+import pagepress { Store, page_size }
+import random
+import ../demo/heaps { App }
+
+const switch_count = 20_000
+const time_limit = 10s
+
+fn check_time(job: Str, began: MonotonicTime) {
+  time = Clock.monotonic() - began
+  Console.print("{job}: {time.float_seconds().to_fixed(2)} s")
+  if time > time_limit { panic("that took more than {time_limit}") }
+}
+
+data Sample { heap: List<u8>, cost: Size }
+
+// `held[number]` is the sample that's suspended under that number.
+type Organiser { store: Store, samples: List<Sample>, held: List<Size> = [] }
+
+// Suspends more applications, until not even the smallest fits.
+fn Organiser.top_up(edit self, edit rng: random.Rng) {
+  while @pick(edit rng) is some(sample) {
+    @store.suspend(u32(@held.size), @samples[sample].heap)
+    @held.push(sample)
+  }
+}
+
+// Returns one of the samples that there's room for.
+fn Organiser.pick(self, edit rng: random.Rng) -> Size? {
+  first = rng.below(@samples.size)
+  for i in first..first + @samples.size {
+    if @samples[i % @samples.size].cost <= @store.free_room() { return i % @samples.size }
+  }
+
+  none
+}
+
+fn Organiser.resume(edit self, number: Size, edit buffer: [u8]) {
+  expected = @samples[@held[number]].heap
+  @store.resume(u32(number), edit buffer[..expected.size])
+  if buffer[..expected.size] != expected { panic("application {number} came back changed") }
+}
+
+fn switch_among_heaps(mebibytes: Size) {
+  samples = List.filled_by(200, seed => {
+    heap = heaps.make(App.all[seed % App.all.size], seed)
+    Sample { heap, cost: Store.cost_of(heap) }
+  })
+
+  var organiser = Organiser { store: Store(mebibytes << 20), samples }
+  var rng = random.new(1), buffer = List.filled(App.sheet.page_count * page_size, u8(0))
+  empty_room = organiser.store.free_room()
+  organiser.top_up(edit rng)
+
+  began = Clock.monotonic()
+  for _ in 0..switch_count {
+    number = rng.below(organiser.held.size)
+    organiser.resume(number, edit buffer)
+    sample = organiser.pick(edit rng) else panic("the one that was resumed fits")
+    organiser.store.suspend(u32(number), organiser.samples[sample].heap)
+    organiser.held[number] = sample
+    organiser.top_up(edit rng)
+  }
+
+  check_time("{switch_count} switches in {mebibytes} MiB", began)
+  for number in 0..organiser.held.size { organiser.resume(number, edit buffer) }
+  if organiser.store.free_room() != empty_room { panic("some room was lost") }
+}
+
+// Fills the largest store with the smallest applications, so that any call that took time by how
+// many there are would miss the limit by far. Their numbers are `step` apart.
+fn crowd_with_blank_pages(step: u32) {
+  var store = Store(1 << 30), rng = random.new(1), page = [u8(0); page_size]
+  count = store.free_room() / Store.cost_of(page)
+  for i in 0..count { store.suspend(u32(i) * step, page) }
+  if store.free_room() >= Store.cost_of(page) { panic("the store isn't full") }
+
+  began = Clock.monotonic()
+  for _ in 0..switch_count {
+    number = u32(rng.below(count)) * step
+    store.read_page(number, 0, edit page)
+    store.suspend(number, page)
+    store.discard(number)
+    store.suspend(number, page)
+    store.resume(number, edit page)
+    store.suspend(number, page)
+  }
+
+  check_time("{switch_count} rounds of each call among {count} numbers, {step} apart", began)
+  if store.numbers().size != count or page != [u8(0); page_size] { panic("something was lost") }
+}
+
+fn main() {
+  switch_among_heaps(256)
+  switch_among_heaps(1024)
+  crowd_with_blank_pages(1)
+  crowd_with_blank_pages(2048)
+}
