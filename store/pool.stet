@@ -29,9 +29,11 @@ pub fn blocks_for(size: Size) -> Size { 1 + size.ceil_div(block_size) }
 pub fn Pool.new(size: Size) -> Pool {
   require size <= max_size
 
+  // The blocks aren't filled with zeros, since the system would only hand over their memory as each
+  // was first used, and might have none left by then.
   count = size / (block_size + link_size)
   Pool {
-    blocks: List.filled(count, [u8(0); block_size]),
+    blocks: List.filled(count, [u8(0xff); block_size]),
     links: List.filled_by(count, block => u32(block + 1)),
     first_free: 0,
     free_count: count,
