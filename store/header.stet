@@ -38,6 +38,8 @@ pub fn Header.read(block: Block) -> Header {
 }
 
 pub fn Header.write(self, edit block: Block) {
+  claim Header.read(block) == self
+
   block.store_le32(0, @number)
   block.store_le32(4, @page_count)
   block.store_le32(8, @size)

@@ -7,7 +7,7 @@ fn check_every_run_of_pages(heap: [u8]) {
   var pool = Pool(260 * count)
   head = pool.start_chain(Header { number: 0, page_count: 0, size: 0 })
   write(edit pool, head, heap)
-  expect pool.free_count == 0
+  expect pool.free_count() == 0
 
   for first in 0..heap.size / page_size {
     var output = List.filled(heap.size - first * page_size, u8(0xa5))

@@ -2,81 +2,174 @@
 // and then those with its bytes. Any free block will do for any place in a chain, so it doesn't
 // matter how scattered the free ones are, and nothing ever has to be moved.
 
+import ./chains { Chains, link_size }
 import ./header { Block, Header, block_size, no_block }
 
 pub const max_size = 1 << 30
 
-// Each block has a link to the next one in its chain, which takes this much more of the memory.
-const link_size = 4
-
-// The free blocks are a chain too. A chain's length is always known, so its last link is unused.
+// For proofs, `headers` and `contents` say what each chain holds, by its head. The other modules'
+// proofs go by those alone, and never see a block.
 pub type Pool {
   blocks: List<Block>,
-  links: List<u32>,
-  first_free: u32,
-  pub readonly free_count: Size,
+  chains: Chains,
+  pub readonly headers: ProofOnly<SpecMap<u32, Header>>,
+  pub readonly contents: ProofOnly<SpecMap<u32, List<u8>>>,
+}
+  claim @blocks.size == @chains.block_count() <= max_size / (block_size + link_size)
+  claim every head: u32 { @headers.has(head) == @chains.used.has(head) }
+  claim every head: u32 { @contents.has(head) == @chains.used.has(head) }
+  claim every head, header in @headers {
+    head < @blocks.size and Header.read(@blocks[head]) == header
+  }
+  claim every head, bytes in @contents { holds(@blocks, @chains.blocks_of(head), bytes) }
+
+spec fn holds(blocks: [Block], chain: [u32], bytes: [u8]) -> Bool {
+  chain.size == chain_length(bytes.size) and every at in 0..bytes.size {
+    chain[1 + at / 256] < blocks.size and blocks[chain[1 + at / 256]][at % 256] == bytes[at]
+  }
 }
 
-// A place among a chain's bytes. `block` has the byte before it, and is the head at the start.
-pub type Cursor { block: u32, pub readonly position: Size }
+pub spec fn chain_length(size: Int) -> Int { 1 + (size + 255) / 256 }
 
-pub fn Cursor.start_of(head: u32) -> Cursor { Cursor { block: head, position: 0 } }
+pub spec fn Pool.bytes_of(self, head: u32) -> [u8] { @contents.get(head) else [] }
+
+pub spec fn Pool.block_count(self) -> Int { @blocks.size }
+
+// A place among a chain's bytes. `block` has the byte before it, and is the head at the start.
+pub type Cursor { pub readonly head: u32, block: u32, pub readonly position: Size }
+
+pub fn Cursor.start_of(head: u32) -> Cursor { Cursor { head, block: head, position: 0 } }
+
+pub spec fn Cursor.is_in(self, pool: Pool) -> Bool {
+  @position <= pool.bytes_of(@head).size
+    and pool.chains.blocks_of(@head).get(chain_length(@position) - 1) == @block
+}
+
+pub spec fn Cursor.is_at_end(self, pool: Pool) -> Bool {
+  @is_in(pool) and @position == pool.bytes_of(@head).size
+}
 
 // How many blocks a chain of this many bytes takes, with its header.
-pub fn blocks_for(size: Size) -> Size { 1 + size.ceil_div(block_size) }
+pub fn blocks_for(size: Size) -> Size {
+  claim result == chain_length(size)
+
+  1 + size.ceil_div(block_size)
+}
 
 // Makes as many blocks as fit in `size` bytes, along with their links.
 pub fn Pool.new(size: Size) -> Pool {
   require size <= max_size
+  claim result.block_count() == size / 260 and result.free_count() == size / 260
+  claim result.headers.is_empty()
 
   // The blocks aren't filled with zeros, since the system would only hand over their memory as each
   // was first used, and might have none left by then.
   count = size / (block_size + link_size)
   Pool {
     blocks: List.filled(count, [u8(0xff); block_size]),
-    links: List.filled_by(count, block => u32(block + 1)),
-    first_free: 0,
-    free_count: count,
+    chains: Chains(count),
+    headers: proof_only(SpecMap<u32, Header>()),
+    contents: proof_only(SpecMap<u32, List<u8>>()),
   }
 }
 
-pub fn Pool.header(self, head: u32) -> Header { Header.read(@blocks[head]) }
+pub fn Pool.free_count(self) -> Size {
+  claim result <= @block_count()
 
-pub fn Pool.set_header(edit self, head: u32, header: Header) { header.write(edit @blocks[head]) }
+  @chains.free_count
+}
+
+pub fn Pool.header(self, head: u32) -> Header {
+  proved require @headers.has(head)
+  claim @headers.get(head) == result
+
+  Header.read(@blocks[head])
+}
+
+pub fn Pool.set_header(edit self, head: u32, header: Header) {
+  proved require @headers.has(head)
+  claim identical(@headers, (old @headers).with_entry(head, header))
+  claim identical(@contents, old @contents) and identical(@chains, old @chains)
+
+  header.write(edit @blocks[head])
+  @headers = proof_only(@headers.with_entry(head, header))
+}
 
 // Starts a chain that has no bytes yet, and returns its head.
 pub fn Pool.start_chain(edit self, header: Header) -> u32 {
-  head = @first_free
-  @first_free = @links[head]
-  @free_count -= 1
+  proved require @free_count() > 0
+  claim not (old @headers).has(result) and result != no_block
+  claim identical(@headers, (old @headers).with_entry(result, header))
+  claim identical(@contents, (old @contents).with_entry(result, []))
+  claim @free_count() == old @free_count() - 1 and @block_count() == (old self).block_count()
+
+  head = @chains.start()
   header.write(edit @blocks[head])
+  @headers = proof_only(@headers.with_entry(head, header))
+  @contents = proof_only(@contents.with_entry(head, []))
   head
+}
+
+// Whether there are enough free blocks to add `count` bytes at `end`.
+pub spec fn Pool.can_append(self, end: Cursor, count: Int) -> Bool {
+  end.is_at_end(self)
+    and chain_length(end.position + count) - chain_length(end.position) <= @free_count()
+}
+
+// Whether this is the earlier pool with `bytes` added to one chain, and nothing else changed.
+pub spec fn Pool.is_appended(self, earlier: Pool, head: u32, bytes: [u8]) -> Bool {
+  @bytes_of(head) == earlier.bytes_of(head) + bytes
+    and (every other: u32 { other == head or @bytes_of(other) == earlier.bytes_of(other) })
+    and identical(@headers, earlier.headers)
+    and @block_count() == earlier.block_count()
+    and @free_count() + chain_length(@bytes_of(head).size)
+      == earlier.free_count() + chain_length(earlier.bytes_of(head).size)
 }
 
 // Adds bytes to the chain whose end is at `end`, and moves that past them.
 pub fn Pool.append(edit self, edit end: Cursor, bytes: [u8]) {
+  proved require @can_append(end, bytes.size)
+  claim end.head == old end.head and end.is_at_end(self)
+  claim @is_appended(old self, end.head, bytes)
+
   var done = 0
   while done < bytes.size {
-    if end.position % block_size == 0 { @add_block(edit end) }
-    offset = end.position % block_size
-    count = min(block_size - offset, bytes.size - done)
-    @blocks[end.block][offset..offset + count].copy_from(bytes[done..done + count])
-    end.position += count
+    invariant 0 <= done <= bytes.size and end.head == old end.head and end.is_at_end(self)
+    invariant @is_appended(old self, end.head, bytes[..done])
+
+    count = min(block_size - end.position % block_size, bytes.size - done)
+    @append_in_block(edit end, bytes[done..done + count])
     done += count
   }
 }
 
-fn Pool.add_block(edit self, edit end: Cursor) {
-  @links[end.block] = @first_free
-  end.block = @first_free
-  @first_free = @links[end.block]
-  @free_count -= 1
+fn Pool.append_in_block(edit self, edit end: Cursor, bytes: [u8]) {
+  proved require @can_append(end, bytes.size) and 0 < bytes.size <= 256 - end.position % 256
+  claim end.head == old end.head and end.is_at_end(self)
+  claim @is_appended(old self, end.head, bytes)
+
+  offset = end.position % block_size
+  if offset == 0 { end.block = @chains.extend(end.head, end.block) }
+  @blocks[end.block][offset..offset + bytes.size].copy_from(bytes)
+  end.position += bytes.size
+  @contents = proof_only(@contents.with_entry(end.head, (old self).bytes_of(end.head) + bytes))
 }
 
 // Fills `output` with the bytes at the cursor, and moves it past them.
 pub fn Pool.read(self, edit cursor: Cursor, edit output: [u8]) {
+  spec start = old cursor.position
+
+  proved require cursor.is_in(self) and cursor.position + output.size <= @bytes_of(cursor.head).size
+  claim cursor.is_in(self) and cursor.head == old cursor.head
+  claim cursor.position == start + output.size
+  claim output == @bytes_of(cursor.head)[start..start + output.size]
+
   var done = 0
   while done < output.size {
+    invariant cursor.is_in(self) and cursor.head == old cursor.head
+    invariant 0 <= done <= output.size and cursor.position == start + done
+    invariant every at in 0..done { output[at] == @bytes_of(cursor.head)[start + at] }
+
     offset = cursor.position % block_size
     count = min(block_size - offset, output.size - done)
     @skip(edit cursor, count)
@@ -86,18 +179,30 @@ pub fn Pool.read(self, edit cursor: Cursor, edit output: [u8]) {
 }
 
 pub fn Pool.skip(self, edit cursor: Cursor, count: Size) {
-  for _ in blocks_for(cursor.position)..blocks_for(cursor.position + count) {
-    cursor.block = @links[cursor.block]
+  proved require cursor.is_in(self) and cursor.position + count <= @bytes_of(cursor.head).size
+  claim cursor.is_in(self) and cursor.head == old cursor.head
+  claim cursor.position == old cursor.position + count
+
+  for length in blocks_for(cursor.position)..blocks_for(cursor.position + count) {
+    invariant @chains.blocks_of(cursor.head).get(length - 1) == cursor.block
+
+    cursor.block = @chains.next(cursor.block)
   }
 
   cursor.position += count
 }
 
-// Frees a chain of `size` bytes. Its blocks stay in order, so the next chain gets the same runs.
+// Frees a chain of `size` bytes.
 pub fn Pool.release(edit self, head: u32, size: Size) {
+  proved require @headers.has(head) and size == @bytes_of(head).size
+  claim identical(@headers, (old @headers).without(head))
+  claim identical(@contents, (old @contents).without(head))
+  claim @free_count() == old @free_count() + chain_length(size)
+  claim @block_count() == (old self).block_count()
+
   var end = Cursor.start_of(head)
   @skip(edit end, size)
-  @links[end.block] = @first_free
-  @first_free = head
-  @free_count += blocks_for(size)
+  @chains.release(head, end.block, blocks_for(size))
+  @headers = proof_only(@headers.without(head))
+  @contents = proof_only(@contents.without(head))
 }

@@ -30,7 +30,9 @@ fn Pool.bytes_at(self, head: u32, from: Size, size: Size) -> List<u8> {
 }
 
 test "a block takes 260 bytes, with its link" {
-  expect Pool(259).free_count == 0 and Pool(260).free_count == 1 and Pool(2599).free_count == 9
+  expect Pool(259).free_count() == 0
+    and Pool(260).free_count() == 1
+    and Pool(2599).free_count() == 9
 }
 
 test "bytes that are added in two parts can be read from anywhere" {
@@ -41,7 +43,7 @@ test "bytes that are added in two parts can be read from anywhere" {
   var end = Cursor.start_of(head)
   pool.append(edit end, bytes[..cut])
   pool.append(edit end, bytes[cut..])
-  expect pool.free_count == 0 and pool.header(head) == any_header
+  expect pool.free_count() == 0 and pool.header(head) == any_header
 
   from = each(0, 1, 255, 256, 257, 768)
   expect pool.bytes_at(head, from, 768 - from) == bytes[from..]
@@ -51,10 +53,10 @@ test "scattered free blocks all go to one chain, and the others keep their bytes
   var pool = Pool(12 * 260), heads = List<u32>()
   for seed in 0..6 { heads.push(pool.add(bytes_of(seed, 200))) }
   for seed in 0..6 by 2 { pool.release(heads[seed], 200) }
-  expect pool.free_count == 6
+  expect pool.free_count() == 6
 
   large = pool.add(bytes_of(9, 1280))
-  expect pool.free_count == 0 and pool.bytes_at(large, 0, 1280) == bytes_of(9, 1280)
+  expect pool.free_count() == 0 and pool.bytes_at(large, 0, 1280) == bytes_of(9, 1280)
   for seed in 1..6 by 2 {
     expect pool.bytes_at(heads[seed], 0, 200) == bytes_of(seed, 200)
   }

@@ -34,7 +34,7 @@ pub fn Store.new(size: Int) -> Store fails Refused {
 // Returns the bytes of room that a heap would take, in any store.
 pub fn Store.cost_of(heap: [u8]) -> Size fails Refused { cost_for(measure(heap)) }
 
-pub fn Store.free_room(self) -> Size { @pool.free_count * block_size }
+pub fn Store.free_room(self) -> Size { @pool.free_count() * block_size }
 
 // Keeps a heap under a number, in place of any that's already there.
 pub fn Store.suspend(edit self, number: u32, heap: [u8]) fails Refused {
