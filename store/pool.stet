@@ -33,6 +33,21 @@ pub spec fn chain_length(size: Int) -> Int { 1 + (size + 255) / 256 }
 
 pub spec fn Pool.bytes_of(self, head: u32) -> [u8] { @contents.get(head) else [] }
 
+pub spec fn Pool.header_of(self, head: u32) -> Header {
+  @headers.get(head) else Header { number: 0, page_count: 0, size: 0 }
+}
+
+// Whether this is the earlier pool, but for the links in its headers.
+pub spec fn Pool.is_relinked(self, earlier: Pool) -> Bool {
+  identical(@contents, earlier.contents)
+    and identical(@chains, earlier.chains)
+    and every head: u32 {
+      @header_of(head).number == earlier.header_of(head).number
+        and @header_of(head).page_count == earlier.header_of(head).page_count
+        and @header_of(head).size == earlier.header_of(head).size
+    }
+}
+
 pub spec fn Pool.block_count(self) -> Int { @blocks.size }
 
 // A place among a chain's bytes. `block` has the byte before it, and is the head at the start.
