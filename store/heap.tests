@@ -11,7 +11,7 @@ fn check_every_run_of_pages(heap: [u8]) {
 
   for first in 0..heap.size / page_size {
     var output = List.filled(heap.size - first * page_size, u8(0xa5))
-    read(pool, head, first, edit output)
+    read(pool, head, first, edit output, proof_only(heap))
     expect output == heap[first * page_size..]
   }
 }

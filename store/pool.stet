@@ -131,10 +131,9 @@ pub spec fn Pool.can_append(self, end: Cursor, count: Int) -> Bool {
     and chain_length(end.position + count) - chain_length(end.position) <= @free_count()
 }
 
-// Whether this is the earlier pool with `bytes` added to one chain, and nothing else changed.
-pub spec fn Pool.is_appended(self, earlier: Pool, head: u32, bytes: [u8]) -> Bool {
-  @bytes_of(head) == earlier.bytes_of(head) + bytes
-    and (every other: u32 { other == head or @bytes_of(other) == earlier.bytes_of(other) })
+// Whether this is the earlier pool, but for one chain's bytes and the free blocks that those took.
+pub spec fn Pool.only_grew_at(self, head: u32, earlier: Pool) -> Bool {
+  (every other: u32 { other == head or @bytes_of(other) == earlier.bytes_of(other) })
     and identical(@headers, earlier.headers)
     and @block_count() == earlier.block_count()
     and @free_count() + chain_length(@bytes_of(head).size)
@@ -144,13 +143,14 @@ pub spec fn Pool.is_appended(self, earlier: Pool, head: u32, bytes: [u8]) -> Boo
 // Adds bytes to the chain whose end is at `end`, and moves that past them.
 pub fn Pool.append(edit self, edit end: Cursor, bytes: [u8]) {
   proved require @can_append(end, bytes.size)
-  claim end.head == old end.head and end.is_at_end(self)
-  claim @is_appended(old self, end.head, bytes)
+  claim end.head == old end.head and end.is_at_end(self) and @only_grew_at(end.head, old self)
+  claim @bytes_of(end.head) == (old self).bytes_of(end.head) + bytes
 
   var done = 0
   while done < bytes.size {
     invariant 0 <= done <= bytes.size and end.head == old end.head and end.is_at_end(self)
-    invariant @is_appended(old self, end.head, bytes[..done])
+    invariant @only_grew_at(end.head, old self)
+    invariant @bytes_of(end.head) == (old self).bytes_of(end.head) + bytes[..done]
 
     count = min(block_size - end.position % block_size, bytes.size - done)
     @append_in_block(edit end, bytes[done..done + count])
@@ -160,8 +160,8 @@ pub fn Pool.append(edit self, edit end: Cursor, bytes: [u8]) {
 
 fn Pool.append_in_block(edit self, edit end: Cursor, bytes: [u8]) {
   proved require @can_append(end, bytes.size) and 0 < bytes.size <= 256 - end.position % 256
-  claim end.head == old end.head and end.is_at_end(self)
-  claim @is_appended(old self, end.head, bytes)
+  claim end.head == old end.head and end.is_at_end(self) and @only_grew_at(end.head, old self)
+  claim @bytes_of(end.head) == (old self).bytes_of(end.head) + bytes
 
   offset = end.position % block_size
   if offset == 0 { end.block = @chains.extend(end.head, end.block) }
