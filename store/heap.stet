@@ -30,7 +30,7 @@ pub fn stored_size(heap: [u8]) -> Size {
 // Compresses the heap into a chain that has no bytes yet.
 pub fn write(edit pool: Pool, head: u32, heap: [u8]) {
   proved require pool.headers.has(head) and pool.bytes_of(head).is_empty()
-  proved require chain_length(size_when_stored(heap)) - 1 <= pool.free_count()
+  proved require chain_length(size_when_stored(heap)) - 1 <= pool.free_blocks()
   claim holds(pool.bytes_of(head), heap) and pool.only_grew_at(head, old pool)
 
   var end = Cursor.start_of(head)

@@ -50,6 +50,10 @@ pub spec fn Pool.is_relinked(self, earlier: Pool) -> Bool {
 
 pub spec fn Pool.block_count(self) -> Int { @blocks.size }
 
+// Claims use this and not `free_count`, since a user's `must not panic` can't rely on one that
+// assumes that some code returns.
+pub spec fn Pool.free_blocks(self) -> Int { @chains.free_count }
+
 // A place among a chain's bytes. `block` has the byte before it, and is the head at the start.
 pub type Cursor { pub readonly head: u32, block: u32, pub readonly position: Size }
 
@@ -74,7 +78,7 @@ pub fn blocks_for(size: Size) -> Size {
 // Makes as many blocks as fit in `size` bytes, along with their links.
 pub fn Pool.new(size: Size) -> Pool {
   require size <= max_size
-  claim result.block_count() == size / 260 and result.free_count() == size / 260
+  claim result.block_count() == size / 260 and result.free_blocks() == size / 260
   claim result.headers.is_empty()
 
   // The blocks aren't filled with zeros, since the system would only hand over their memory as each
@@ -89,7 +93,7 @@ pub fn Pool.new(size: Size) -> Pool {
 }
 
 pub fn Pool.free_count(self) -> Size {
-  claim result <= @block_count()
+  claim result == @free_blocks() <= @block_count()
 
   @chains.free_count
 }
@@ -112,11 +116,11 @@ pub fn Pool.set_header(edit self, head: u32, header: Header) {
 
 // Starts a chain that has no bytes yet, and returns its head.
 pub fn Pool.start_chain(edit self, header: Header) -> u32 {
-  proved require @free_count() > 0
+  proved require @free_blocks() > 0
   claim not (old @headers).has(result) and result != no_block
   claim identical(@headers, (old @headers).with_entry(result, header))
   claim identical(@contents, (old @contents).with_entry(result, []))
-  claim @free_count() == old @free_count() - 1 and @block_count() == (old self).block_count()
+  claim @free_blocks() == old @free_blocks() - 1 and @block_count() == (old self).block_count()
 
   head = @chains.start()
   header.write(edit @blocks[head])
@@ -128,7 +132,7 @@ pub fn Pool.start_chain(edit self, header: Header) -> u32 {
 // Whether there are enough free blocks to add `count` bytes at `end`.
 pub spec fn Pool.can_append(self, end: Cursor, count: Int) -> Bool {
   end.is_at_end(self)
-    and chain_length(end.position + count) - chain_length(end.position) <= @free_count()
+    and chain_length(end.position + count) - chain_length(end.position) <= @free_blocks()
 }
 
 // Whether this is the earlier pool, but for one chain's bytes and the free blocks that those took.
@@ -136,8 +140,8 @@ pub spec fn Pool.only_grew_at(self, head: u32, earlier: Pool) -> Bool {
   (every other: u32 { other == head or @bytes_of(other) == earlier.bytes_of(other) })
     and identical(@headers, earlier.headers)
     and @block_count() == earlier.block_count()
-    and @free_count() + chain_length(@bytes_of(head).size)
-      == earlier.free_count() + chain_length(earlier.bytes_of(head).size)
+    and @free_blocks() + chain_length(@bytes_of(head).size)
+      == earlier.free_blocks() + chain_length(earlier.bytes_of(head).size)
 }
 
 // Adds bytes to the chain whose end is at `end`, and moves that past them.
@@ -212,7 +216,7 @@ pub fn Pool.release(edit self, head: u32, size: Size) {
   proved require @headers.has(head) and size == @bytes_of(head).size
   claim identical(@headers, (old @headers).without(head))
   claim identical(@contents, (old @contents).without(head))
-  claim @free_count() == old @free_count() + chain_length(size)
+  claim @free_blocks() == old @free_blocks() + chain_length(size)
   claim @block_count() == (old self).block_count()
 
   var end = Cursor.start_of(head)

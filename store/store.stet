@@ -38,7 +38,7 @@ pub type Store {
   held: ProofOnly<List<Suspended>> = proof_only([]),
 }
   // No room is ever lost.
-  claim 256 * @pool.free_count() == room_in(@size) - total_cost(@held)
+  claim 256 * @pool.free_blocks() == room_in(@size) - total_cost(@held)
   // The blocks and their links fit in the size.
   claim 260 * @pool.block_count() <= @size
   claim @index.is_valid(@pool) and @queue.is_valid(@pool)
@@ -180,7 +180,7 @@ fn measure(heap: [u8]) -> Size fails Refused {
 }
 
 fn cost_for(stored_size: Size) -> Size {
-  proved require stored_size <= 2 * Size.max_items()
+  proved require stored_size <= 1 << 49
 
   blocks_for(stored_size) * block_size
 }
@@ -196,7 +196,7 @@ fn Store.head_of(self, number: u32) -> u32 fails Refused {
 
 fn Store.add(edit self, number: u32, heap: [u8], size: Size) {
   proved require not is_in(@held, number) and is_heap(heap) and size == size_when_stored(heap)
-  proved require chain_length(size) <= @pool.free_count()
+  proved require chain_length(size) <= @pool.free_blocks()
   claim @held == old @held + [Suspended { number, heap }] and @size == old @size
 
   proof finds_what_is_held(self, number)

@@ -35,6 +35,7 @@ fi
 use_program strict.stet
 release
 out/main | grep -x '773 bytes for a page of 7s'
+out/main | grep -x '1280 of 64512 bytes for a heap of 7s'
 
 # A user's plain build goes a word at a time even with AVX-512, so it's machine code that no other
 # script runs. Nor does any other run a release.
