@@ -1,5 +1,5 @@
 # pagepress
-Compresses 4,096-byte memory pages that are mostly zeros, small integers and pointers to nearby places, to about half their size. Each 32-bit word is checked against a dictionary of 16 recent words, and tagged as zero, an exact match, a partial match or new. Each page is compressed on its own.
+Compresses 4,096-byte memory pages that are mostly zeros, small integers and pointers to nearby places, to about half their size. Each 32-bit word is checked against a dictionary of 16 recent words, and tagged as zero, an exact match, a partial match or new. Each page is compressed on its own. A [store](#the-store) keeps whole applications' heaps that way, in a fixed amount of memory.
 
 Add it to a program with `stet add PATH/TO/THIS/FOLDER local/pagepress`, and then:
 
@@ -28,8 +28,69 @@ The last two use no heap, and about 5 KiB of stack at most. A page that isn't `p
 
 A zero word takes 2 bits, an exact match 6, a partial match 16 and a new word 34. A page of zeros takes one byte, and one that won't shrink, such as text or a picture, takes 4,097. codec/format.stet describes the format.
 
+## The store
+A `Store` keeps suspended applications under numbers that you choose, which can be any `u32`. A heap is one or more whole pages.
+
+```stet
+import local/pagepress { Store, page_size }
+
+fn main() {
+  // A heap of two pages: pointers, and then zeros.
+  var heap = List<u8>()
+  for i in 1..=1024 { heap.put_le32(u32(0x2000_0000 + 4 * i)) }
+  heap.grow_by(page_size, 0)
+
+  var store = Store.new(64 * 1024)
+  store.suspend(7, heap)
+  Console.print("{store.numbers()} costs {store.cost(7)} bytes, and {store.free_room()} are free")
+
+  var resumed = List.filled(store.page_count(7) * page_size, u8(0))
+  store.resume(7, edit resumed)
+  Console.print("resumed: {resumed == heap}, and {store.free_room()} bytes are free")
+
+  store.discard(7) catch e { Console.print("refused: {e}") }
+}
+```
+
+It prints:
+
+```text
+[7] costs 2560 bytes, and 61952 are free
+resumed: true, and 64512 bytes are free
+refused: no application is suspended under that number
+```
+
+| Call | What it does |
+|-|-|
+| `Store.new(size)` | Makes an empty store of 0 to 1 GiB, and takes all the memory that it will need. |
+| `Store.cost_of(heap)` | Returns the bytes of room that a heap would take. |
+| `store.free_room()` | Returns the bytes of room that are free. |
+| `store.suspend(number, heap)` | Keeps the heap as the newest. If the number is already there, this replaces its heap, whose room counts as free. |
+| `store.resume(number, edit heap)` | Overwrites your buffer, which has to be the heap's size, and removes the application. |
+| `store.read_page(number, page_number, edit page)` | Overwrites your one-page buffer with a page, counted from 0. The application stays where it is. |
+| `store.discard(number)` | Removes the application. |
+| `store.page_count(number)`, `store.cost(number)` | Return a suspended application's pages, and the room that it takes. |
+| `store.numbers()` | Returns a new list of the numbers, longest suspended first. |
+
+A call that's refused fails with a `pagepress.Refused`, and changes nothing in the store or your buffer. If several reasons apply, it gives the first of these:
+
+| Reason | When |
+|-|-|
+| `:bad_store_size` | The size given to `Store.new` is below 0 or above 1 GiB. |
+| `:not_there` | Nothing is suspended under the number. `suspend` never gives this. |
+| `:no_such_page` | The page is past the heap's end, or before its start. |
+| `:wrong_size` | The heap isn't one or more whole pages, or the buffer isn't the size that's needed. |
+| `:no_room(lacking)` | The heap would fit with `lacking` more bytes of room. |
+
+**Room and cost.** The memory is cut into blocks of 256 bytes, each with a link of 4. An application takes one block for its bookkeeping, and then any free ones for its pages, each of which has two bytes for its size. So, in bytes:
+
+    room of an empty store = 256 × floor(size / 260)
+    cost of a heap         = 256 + 256 × ceil((sum of its pages' compressed sizes + 2 × pages) / 256)
+
+That makes the room about 98.5% of the size. A heap fits whenever its cost does, however scattered the free blocks are, and nothing else limits how many applications there can be. Beyond its size, a store keeps only its own few fields, and suspending, resuming, reading and discarding use no heap.
+
 ## The demo
-demo/ fills a pocket organiser's memory with made-up applications, and then restores them all.
+demo/ fills a store with made-up applications, switches among them 1,000 times, and then resumes them all.
 
     $ stet build demo/main.stet -o tmp/demo && tmp/demo
     Application      Heap  Compressed
@@ -41,8 +102,8 @@ demo/ fills a pocket organiser's memory with made-up applications, and then rest
 
     Suspended applications that fit in 4 MiB:
       40 as they are
-      77 compressed, in 4,184,975 bytes
-    All 77 came back byte for byte.
+      75 compressed, in 4,097,024 bytes of room
+    After 1,000 switches, all 75 came back byte for byte.
 
 ## Speed
 `stet build bench/large.stet -o tmp/large && tmp/large` compresses and restores 512 MiB of each kind of page, in batches that fit in the cache. On one core of a Xeon with AVX-512:
@@ -62,10 +123,12 @@ demo/ fills a pocket organiser's memory with made-up applications, and then rest
 
 With AVX-512 the code works on 16 words at a time, and codec/links.stet explains how that's done with a dictionary. Without it, the dictionary is used a word at a time. A development build, such as `stet run` makes, does the same with no vector instructions, and takes about 3.5 s to compress and restore 512 MiB of heaps. Each call also prefetches the memory just after its input, so going through pages in the order that they lie in memory is quickest.
 
+`stet build bench/switches.stet -o tmp/switches && tmp/switches` keeps a 256 MiB store full of the demo's heaps. It does 20,000 switches, each of which resumes one and suspends another, in 2 s with AVX-512 and 3.5 s without. A call takes time by the size of the applications concerned, and at most 32 steps for each search for a number. Suspending compresses a heap twice, since it has to know the cost before it changes anything.
+
 **To time your own program, use `stet release`.** Stet only lets an added package choose its code for AVX-512 in a release, which proves that both ways give the same answers. Your plain `stet build` goes a word at a time on any processor.
 
 ## What's proved
-These hold for every page and every input, with AVX-512 and without it. They assume only that you pass buffers of the sizes above.
+The rules of the four calls for single pages hold for every page and every input, with AVX-512 and without it. They assume only that you pass buffers of the sizes above.
 - Every page comes back byte for byte, whether it's blank, packed or stored, and whatever your buffers held before (proved.stet).
 - Compressing writes what the format gives for that page alone, in the number of bytes that its tags call for. A page either shrinks, or is stored as it is after one byte, which happens only if packing wouldn't shrink it.
 - Input is accepted exactly when it's a known marker and then as many bytes as the marker and the tags call for. So a compressed page that's cut short, or has anything after it, is refused.
@@ -75,7 +138,17 @@ These hold for every page and every input, with AVX-512 and without it. They ass
 - Refused input leaves your page as it was, and `compress_into` leaves the rest of your buffer as it was.
 - `compress_into` and `decompress_into` never allocate. The compiler checks that in this package's own native build, and not in yours or in JavaScript. The other two allocate their results, so they can run out of memory.
 
-"The format" there is codec/model.stet, which says it a word at a time and shares no code with the package. The proofs are about the source, and stop short of the compiler and the processor. A few indexes that are proved safe are checked at run time as well.
+"The format" there is codec/model.stet, which says it a word at a time and shares no code with the package.
+
+The store's rules hold for any store, after any calls, and assume nothing of what you pass.
+- Each call does what it would to a plain list of numbered heaps (store/model.stet). So a heap or one of its pages comes back byte for byte, whatever has happened to the others, and the numbers are listed in the order that they were last suspended.
+- Free room is always the empty store's room less the costs of what it holds, by the formulas above. A heap is accepted exactly when its cost fits, and otherwise the refusal says just what's lacking.
+- A cost is at least the sum of the pages' compressed sizes, and at most 3% more, plus 4 bytes a page, plus 1 KiB. An empty store of 64 KiB or more has at least 97% of its size as room.
+- A refusal gives the first reason that applies, and changes nothing.
+- No call panics or runs forever. Suspending, resuming, reading and discarding never allocate, which is checked as it is for `compress_into`. `Store.new` and `numbers` can run out of memory.
+- A store never has more blocks, at 260 bytes each, than fit in its size. That it takes no more memory than that from the system, and takes it all at once, was only measured by hand.
+
+The proofs are about the source, and stop short of the compiler and the processor. A few indexes that are proved safe are checked at run time as well.
 
 ## What's only tested
 - That the format is the one that codec/format.stet describes. The code is compared with a plain version that was written from that description (tests/plain.stet), and with a page that was packed by hand.
@@ -84,4 +157,5 @@ These hold for every page and every input, with AVX-512 and without it. They ass
   - It agrees with the plain version on 54,000 inputs, most of them damaged or never written by this package, and writes nothing around its buffers (test/odd_input.sh). So do the plain build and the release of a program that adds the package (test/importer.sh).
 - The sample heaps take about half the space, and 512 MiB of them go there and back in under ten seconds, in both those builds and in a development build (test/large.sh). The other speeds above were measured by hand.
 - In those three builds, the compiler counts at most 5 KiB of stack for `compress_into` and `decompress_into` (test/stack.sh). That leaves out the C library's `memmove` and the like, for which a release allows about 1 KiB more.
-- The example at the top can be released, and keeps the code for AVX-512. A program that says `must not panic` can make all four calls, and rely on the sizes that they return (test/importer.sh).
+- The store's speed, with AVX-512 and without it. The 20,000 switches take under ten seconds, in 256 MiB and in 1 GiB. So do 20,000 rounds of suspending, resuming, reading and discarding among two million applications (test/store.sh).
+- Both examples can be released and keep the code for AVX-512, and the store's prints what's shown. A program that says `must not panic` can make all four calls and all of the store's, and rely on the sizes that they return (test/importer.sh).

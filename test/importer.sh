@@ -17,20 +17,34 @@ stet new "$folder/example" tool empty
 cd "$folder/example"
 stet add "$package" local/pagepress
 
-# README.md's example. A release proves the claims of the functions that ask about the processor,
-# and if it can't, it still passes, but leaves out the code for AVX-512.
-sed -n '/^```stet$/,/^```$/{/^```/!p;}' "$package/README.md" > src/main.stet
-release
-if grep 'has_vectors' release.log; then exit 1; fi
+# Prints one of README.md's fenced blocks, given its language and its place among those.
+readme_block() {
+  awk -v fence="\`\`\`$1" -v wanted="$2" \
+    '/^```/ { inside = $0 == fence && ++count == wanted; next } inside' "$package/README.md"
+}
+
+# Releases one of README.md's examples. A release proves the claims of the functions that ask about
+# the processor, and if it can't, it still passes, but leaves out the code for AVX-512.
+release_example() {
+  readme_block stet "$1" > src/main.stet
+  release
+  if grep 'has_vectors' release.log; then exit 1; fi
+
+  # This instruction counts a row's leading zeros, which only the code for AVX-512 does.
+  if [ "$(uname -m)" = x86_64 ]; then
+    objdump -d out/main | awk '/>:$/ { name = $2 } /vplzcntd/ { print name }' > by_rows.txt
+    for name in packer.pack unpacker.unpack; do
+      grep -qF "<$name#" by_rows.txt || { echo "$name has lost its code for AVX-512"; exit 1; }
+    done
+  fi
+}
+
+release_example 1
 out/main | grep 'restored: true'
 
-# This instruction counts a row's leading zeros, which only the code for AVX-512 does.
-if [ "$(uname -m)" = x86_64 ]; then
-  objdump -d out/main | awk '/>:$/ { name = $2 } /vplzcntd/ { print name }' > by_rows.txt
-  for name in packer.pack unpacker.unpack; do
-    grep -qF "<$name#" by_rows.txt || { echo "$name has lost its code for AVX-512"; exit 1; }
-  done
-fi
+release_example 2
+out/main > printed.txt
+readme_block text 1 | diff - printed.txt
 
 use_program strict.stet
 release
