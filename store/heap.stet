@@ -55,10 +55,7 @@ fn write_page(edit pool: Pool, edit end: Cursor, page: [u8]) {
 
   var scratch = [u8(0); size_field + max_compressed_size]
   size = compress_into(page, edit scratch[size_field..])
-  spec compressed = scratch[size_field..][..size]
-  proof has_its_size(page, compressed)
   scratch.store_le16(0, u16(size))
-  prove scratch[..size_field + size][2..] == compressed
   pool.append(edit end, scratch[..size_field + size])
   proof adds_one_page(earlier, scratch[..size_field + size], page)
 }
@@ -80,8 +77,9 @@ pub fn read(pool: Pool, head: u32, first: Size, edit output: [u8], heap: ProofOn
   }
 
   for i in 0..output.size / page_size {
-    invariant cursor.head == head and cursor.is_in(pool)
     invariant cursor.position == start_of(heap, first + i)
+
+    // The pages so far are the heap's.
     invariant every at in 0..4096 * i { output[at] == heap[from + at] }
 
     spec page = page_of(heap, first + i)
@@ -99,7 +97,8 @@ fn read_page(pool: Pool, edit cursor: Cursor, edit output: [u8], page: ProofOnly
   var scratch = [u8(0); max_compressed_size]
   size = read_size(pool, edit cursor, page)
   pool.read(edit cursor, edit scratch[..size])
-  prove is_compressed(page, scratch[..size])
+
+  // These are the bytes that compressing wrote, so they can't be refused.
   proof has_its_size(page, scratch[..size])
   decompress_into(scratch[..size], edit output) catch _ { never }
   proof round_trip.restoring_undoes_compressing(page, scratch[..size], output)

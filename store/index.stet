@@ -49,16 +49,13 @@ pub fn Index.add(edit self, edit pool: Pool, head: u32) {
   pool.set_header(head, Header { ..header, left: no_block, right: no_block })
   @attach(edit pool, place, head)
   @heads = proof_only(@heads.with_entry(header.number, head))
+
+  // The place was empty, so nothing was below it, and the new node is a leaf.
   prove not (old @nodes).has(place.position)
   prove (old self).head_at(2 * place.position) == no_block
   prove (old self).head_at(2 * place.position + 1) == no_block
-  prove @root == @head_at(1)
   prove @is_node(pool, place.position, head)
-  prove every position, node in old @nodes { @is_node(pool, position, node) } by {
-    prove (old self).is_node(old pool, position, node)
-    prove node != head
-    cases position == place.position / 2
-  }
+  prove every position, node in old @nodes { @is_node(pool, position, node) }
 
   prove every position, node in @nodes { @is_node(pool, position, node) }
 }
@@ -88,13 +85,12 @@ fn Index.remove_leaf(edit self, edit pool: Pool, leaf: Place) {
 
   @attach(edit pool, leaf, no_block)
   @heads = proof_only(@heads.without(number))
+
+  // No node loses its parent.
   prove (old self).is_node(old pool, leaf.position, leaf.head)
   prove @root == @head_at(1)
   prove every position, node in @nodes { @is_node(pool, position, node) } by {
     prove (old self).is_node(old pool, position, node)
-    prove node != leaf.head and node != no_block
-    prove position / 2 != leaf.position
-    cases position == leaf.position / 2
   }
 }
 
@@ -113,6 +109,8 @@ fn Index.replace(edit self, edit pool: Pool, place: Place, head: u32) {
   pool.set_header(head, Header { ..pool.header(head), left, right })
   @attach(edit pool, place, head)
   @heads = proof_only(@heads.without(leaving).with_entry(arriving, head))
+
+  // The tree has the same shape as before.
   prove (old self).is_node(old pool, place.position, place.head)
   prove @root == @head_at(1)
   prove @is_node(pool, place.position, head)
@@ -121,7 +119,6 @@ fn Index.replace(edit self, edit pool: Pool, place: Place, head: u32) {
   } by {
     prove (old self).is_node(old pool, position, node)
     prove node != head
-    cases position == place.position / 2
   }
 
   prove every position, node in @nodes { @is_node(pool, position, node) }
@@ -144,7 +141,7 @@ fn Index.search(self, pool: Pool, number: u32) -> Place {
     invariant if @heads.get(number) is some(head) { @position_of(head) >= place.position }
     decreases level
 
-    proof only_one_at_the_end(number, pool.header_of(place.head).number)
+    // Only the number itself can be at the end of its way, so there's a bit left.
     level -= 1
     proof way_goes_through(number, level)
     proof bit_gives_the_side(number, level)

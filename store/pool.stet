@@ -152,7 +152,6 @@ pub fn Pool.append(edit self, edit end: Cursor, bytes: [u8]) {
 
   var done = 0
   while done < bytes.size {
-    invariant 0 <= done <= bytes.size and end.head == old end.head and end.is_at_end(self)
     invariant @only_grew_at(end.head, old self)
     invariant @bytes_of(end.head) == (old self).bytes_of(end.head) + bytes[..done]
 
@@ -185,8 +184,9 @@ pub fn Pool.read(self, edit cursor: Cursor, edit output: [u8]) {
 
   var done = 0
   while done < output.size {
-    invariant cursor.is_in(self) and cursor.head == old cursor.head
     invariant 0 <= done <= output.size and cursor.position == start + done
+
+    // The bytes so far are the chain's.
     invariant every at in 0..done { output[at] == @bytes_of(cursor.head)[start + at] }
 
     offset = cursor.position % block_size

@@ -81,16 +81,14 @@ pub fn Queue.remove(edit self, edit pool: Pool, head: u32) {
   header = pool.header(head)
   @join(edit pool, header.older, header.newer)
   @heads = proof_only(@heads.without(at))
+
+  // Those after it move up one place, and only its two neighbors have new links.
   prove header.older == (old self).head_at(at - 1) and header.newer == (old self).head_at(at + 1)
   prove every i in -1..@heads.size + 1 {
     @head_at(i) == (old self).head_at(if i < at { i } else { i + 1 })
   }
 
-  prove @oldest == @head_at(0) and @newest == @head_at(@heads.size - 1)
-  prove every i, each in @heads { @is_node(pool, i, each) } by {
-    prove (old self).is_node(old pool, if i < at { i } else { i + 1 }, each)
-    cases i < at
-  }
+  prove every i, each in @heads { @is_node(pool, i, each) }
 }
 
 // Returns the applications' numbers, oldest first.

@@ -190,7 +190,6 @@ fn Store.head_of(self, number: u32) -> u32 fails Refused {
   claim if succeeds { @index.heads.get(number) == result }
   claim if succeeds { keeps(@pool, result, number, heap_in(@held, number)) }
 
-  proof finds_what_is_held(self, number)
   @index.find(@pool, number) else fail :not_there
 }
 

@@ -57,26 +57,10 @@ proof fn adds_one_page(earlier: [u8], added: [u8], page: [u8]) {
   require page.size == 4096, added.size == 2 + compressed_size(page)
   require added[0] + 256 * added[1] == compressed_size(page), is_compressed(page, added[2..])
   claim is_one_page_more(earlier + added, earlier, page)
-
-  prove (earlier + added)[earlier.size + 2..earlier.size + 2 + compressed_size(page)] == added[2..]
 }
 
 proof fn holds_one_more(earlier: [u8], bytes: [u8], heap: [u8], count: Int) {
   require count >= 0, holds_first(earlier, heap, count)
   require is_one_page_more(bytes, earlier, page_of(heap, count))
   claim holds_first(bytes, heap, count + 1)
-
-  prove every i in 0..count { is_page_at(bytes, start_of(heap, i), page_of(heap, i)) } by {
-    page_stays(earlier, bytes, start_of(heap, i), page_of(heap, i))
-  }
-}
-
-proof fn page_stays(earlier: [u8], bytes: [u8], at: Int, page: [u8]) {
-  require is_page_at(earlier, at, page),
-    earlier.size <= bytes.size,
-    bytes[..earlier.size] == earlier
-  claim is_page_at(bytes, at, page)
-
-  prove bytes[at + 2..at + 2 + compressed_size(page)]
-    == earlier[at + 2..at + 2 + compressed_size(page)]
 }

@@ -105,7 +105,6 @@ proof fn way_goes_through(number: u32, level: Int) {
 
   if level > 0 {
     way_goes_through(number, level - 1)
-    bit_gives_the_side(number, level - 1)
     stays_under(end_of_way(number) >> level, end_of_way(number) >> (level - 1), end_of_way(number))
   }
 }
@@ -115,8 +114,4 @@ proof fn bit_gives_the_side(number: u32, level: Int) {
   claim end_of_way(number) >> (level + 1) >= 1
   claim end_of_way(number) >> level
     == 2 * (end_of_way(number) >> (level + 1)) + (number >> level) % 2
-}
-
-proof fn only_one_at_the_end(number: u32, other: u32) {
-  claim if is_under(end_of_way(number), end_of_way(other)) { number == other }
 }

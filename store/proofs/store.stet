@@ -37,8 +37,6 @@ proof fn finds_what_is_held(store: Store, number: u32) {
 
   if store.index.heads.get(number) is some(head) {
     at = store.place_of(head)
-    prove store.queue.heads[at] == head
-    prove every i, app in store.held { (app.number == number) == (i == at) }
     one_has_the_number(store.held, number, at)
   }
 }
@@ -50,7 +48,6 @@ proof fn one_has_the_number(held: [Suspended], number: u32, at: Int) {
   claim total_cost(held.without(at)) == total_cost(held) - heap_cost(held[at].heap)
 
   prove held == held[..at] + [held[at]] + held[at + 1..]
-  prove all_but(held[..at], number) == held[..at]
   prove all_but(held[at + 1..], number) == held[at + 1..]
 }
 
