@@ -144,8 +144,14 @@ pub spec fn Pool.only_grew_at(self, head: u32, earlier: Pool) -> Bool {
       == earlier.free_blocks() + chain_length(earlier.bytes_of(head).size)
 }
 
+// How many bytes fit in the rest of a chain's last block, and in the free ones.
+fn Pool.space_after(self, end: Cursor) -> Int {
+  (block_size - end.position % block_size) % block_size + @free_count() * block_size
+}
+
 // Adds bytes to the chain whose end is at `end`, and moves that past them.
 pub fn Pool.append(edit self, edit end: Cursor, bytes: [u8]) {
+  require bytes.size <= @space_after(end)
   proved require @can_append(end, bytes.size)
   claim end.head == old end.head and end.is_at_end(self) and @only_grew_at(end.head, old self)
   claim @bytes_of(end.head) == (old self).bytes_of(end.head) + bytes
