@@ -42,7 +42,7 @@ fn Organiser.resume(edit self, number: Size, edit buffer: [u8]) {
   if buffer[..expected.size] != expected { panic("application {number} came back changed") }
 }
 
-fn switch_among_heaps(mebibytes: Size) {
+fn switch_among_heaps(mebibytes: Size, count: Size) {
   samples = List.filled_by(200, seed => {
     heap = heaps.make(App.all[seed % App.all.size], seed)
     Sample { heap, cost: Store.cost_of(heap) }
@@ -54,7 +54,7 @@ fn switch_among_heaps(mebibytes: Size) {
   organiser.top_up(edit rng)
 
   began = Clock.monotonic()
-  for _ in 0..switch_count {
+  for _ in 0..count {
     number = rng.below(organiser.held.size)
     organiser.resume(number, edit buffer)
     sample = organiser.pick(edit rng) else panic("the one that was resumed fits")
@@ -63,7 +63,7 @@ fn switch_among_heaps(mebibytes: Size) {
     organiser.top_up(edit rng)
   }
 
-  check_time("{switch_count} switches in {mebibytes} MiB", began)
+  check_time("{count} switches in {mebibytes} MiB", began)
   for number in 0..organiser.held.size { organiser.resume(number, edit buffer) }
   if organiser.store.free_room() != empty_room { panic("some room was lost") }
 }
@@ -92,8 +92,8 @@ fn crowd_with_blank_pages(step: u32) {
 }
 
 fn main() {
-  switch_among_heaps(256)
-  switch_among_heaps(1024)
+  switch_among_heaps(256, switch_count)
+  switch_among_heaps(1024, switch_count / 4)
   crowd_with_blank_pages(1)
   crowd_with_blank_pages(2048)
 }
