@@ -91,9 +91,38 @@ fn crowd_with_blank_pages(step: u32) {
   if store.numbers().size != count or page != [u8(0); page_size] { panic("something was lost") }
 }
 
+// No two nearby words share their upper bits, so a page of these won't shrink, and no two pages are
+// the same.
+fn noise_word(i: Size) -> u32 { u32.wrap(1024 * (i + 1) + (i >> 22)) }
+
+// Fills the largest store with one heap, to its last block.
+fn fill_with_one_heap() {
+  page_count = 257_922
+  word_count = page_count * page_size / 4
+  var store = Store(1 << 30), heap = List.filled(4 * word_count, u8(0)), page = [u8(0); page_size]
+  for i in 0..word_count { heap.store_le32(4 * i, noise_word(i)) }
+  empty_room = store.free_room()
+
+  store.suspend(1, heap)
+  if store.free_room() != 0 { panic("the store isn't full") }
+  store.suspend(1, heap)  // This fits only in the room of the one that it replaces.
+  store.read_page(1, page_count - 1, edit page)
+  if page != heap.last_items(page_size) { panic("the last page came back changed") }
+
+  heap.fill(0)
+  store.resume(1, edit heap)
+  for i in 0..word_count {
+    if heap.load_le32(4 * i) != noise_word(i) { panic("the heap came back changed") }
+  }
+
+  if store.free_room() != empty_room { panic("some room was lost") }
+  Console.print("one heap of {page_count} pages filled 1024 MiB, and came back")
+}
+
 fn main() {
   switch_among_heaps(256, switch_count)
   switch_among_heaps(1024, switch_count / 4)
   crowd_with_blank_pages(1)
   crowd_with_blank_pages(2048)
+  fill_with_one_heap()
 }
