@@ -146,7 +146,7 @@ The store's rules hold for any store, after any calls, and assume nothing of wha
 - A cost is at least the sum of the pages' compressed sizes, and at most 3% more, plus 4 bytes a page, plus 1 KiB. An empty store of 64 KiB or more has at least 97% of its size as room.
 - A refusal gives the first reason that applies, and changes nothing.
 - No call panics or runs forever. Suspending, resuming, reading and discarding never allocate, which is checked as it is for `compress_into`. `Store.new` and `numbers` can run out of memory.
-- A store never has more blocks, at 260 bytes each, than fit in its size. That it takes no more memory than that from the system, and takes it all at once, was only measured by hand.
+- A store never has more blocks, at 260 bytes each, than fit in its size. That it takes them from the system all at once was only measured by hand. The system hands out whole pages, so a process grows by a little more: about 28 KiB more for a store of 1 GiB.
 
 The proofs are about the source, and stop short of the compiler and the processor. A few indexes that are proved safe are checked at run time as well.
 
