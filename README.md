@@ -158,4 +158,5 @@ The proofs are about the source, and stop short of the compiler and the processo
 - The sample heaps take about half the space, and 512 MiB of them go there and back in under ten seconds, in both those builds and in a development build (test/large.sh). The other speeds above were measured by hand.
 - In those three builds, the compiler counts at most 5 KiB of stack for `compress_into` and `decompress_into` (test/stack.sh). That leaves out the C library's `memmove` and the like, for which a release allows about 1 KiB more.
 - The store's speed, with AVX-512 and without it. The 20,000 switches in 256 MiB take under ten seconds. So do 5,000 in 1 GiB, and 20,000 rounds of suspending, resuming, reading and discarding among two million applications (test/store.sh). That script also fills a store of 1 GiB with a single heap, and gets it back.
+- The store's example prints what's shown (test/readme.sh).
 - Both examples can be released and keep the code for AVX-512, and the store's prints what's shown. A program that says `must not panic` can make all four calls and all of the store's, and rely on the sizes that they return (test/importer.sh).
