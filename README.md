@@ -154,9 +154,11 @@ The proofs are about the source, and stop short of the compiler and the processo
 - That the format is the one that codec/format.stet describes. The code is compared with a plain version that was written from that description (tests/plain.stet), and with a page that was packed by hand.
 - The machine code, with AVX-512 and with `--no-avx512`. On a machine without AVX-512, both runs test the second. No test covers a processor without AVX2, or one that isn't x86-64.
   - It writes the same bytes as the package's first version did, on the 256 MiB of bench/day.stet (test/day.sh).
-  - It agrees with the plain version on 54,000 inputs, most of them damaged or never written by this package, and writes nothing around its buffers (test/odd_input.sh). So do the plain build and the release of a program that adds the package (test/importer.sh).
+  - It agrees with the plain version on 54,000 inputs, most of them damaged or never written by this package, and writes nothing around its buffers (test/odd_input.sh). So do the plain build and the release of a program that adds the package (slow/importer.sh).
 - The sample heaps take about half the space, and 512 MiB of them go there and back in under ten seconds, in both those builds and in a development build (test/large.sh). The other speeds above were measured by hand.
 - In those three builds, the compiler counts at most 5 KiB of stack for `compress_into` and `decompress_into` (test/stack.sh). That leaves out the C library's `memmove` and the like, for which a release allows about 1 KiB more.
 - The store's speed, with AVX-512 and without it. The 20,000 switches in 256 MiB take under ten seconds. So do 5,000 in 1 GiB, and 20,000 rounds of suspending, resuming, reading and discarding among two million applications (test/store.sh). That script also fills a store of 1 GiB with a single heap, and gets it back.
 - The store's example prints what's shown (test/readme.sh).
-- Both examples can be released and keep the code for AVX-512, and the store's prints what's shown. A program that says `must not panic` can make all four calls and all of the store's, and rely on the sizes that they return (test/importer.sh).
+- In a project that adds the package, both examples can be released, give the right answers and keep the code for AVX-512. A program that says `must not panic` can make all four calls and all of the store's, and rely on the sizes that they return (slow/importer.sh).
+
+slow/importer.sh takes over a minute, so `stet test --scripts` leaves it out. Run it from this folder after any change to the package or its claims.

@@ -1,4 +1,4 @@
-// A user's program that mustn't panic. test/importer.sh releases it in a project of its own, where
+// A user's program that mustn't panic. slow/importer.sh releases it in a project of its own, where
 // the package's own proof that it can't panic doesn't count. It makes every call on any input, and
 // relies on each size that README.md promises without testing it.
 
