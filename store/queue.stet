@@ -91,6 +91,9 @@ pub fn Queue.remove(edit self, edit pool: Pool, head: u32) {
   prove every i, each in @heads { @is_node(pool, i, each) }
 }
 
+// Returns the head of the application that's been suspended longest.
+pub fn Queue.first(self) -> u32 { @oldest }
+
 // Returns the applications' numbers, oldest first.
 pub fn Queue.numbers(self, pool: Pool) -> List<u32> {
   proved require @is_valid(pool)

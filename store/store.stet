@@ -94,6 +94,28 @@ pub fn Store.suspend(edit self, number: u32, heap: [u8]) fails Refused {
   @add(number, heap, size)
 }
 
+// Suspends a heap, after discarding the longest suspended applications until it fits. Returns how
+// many it discarded, not counting one that it replaced.
+pub fn Store.suspend_making_room(edit self, number: u32, heap: [u8]) -> Size fails Refused {
+  claim never allocates
+
+  size = measure(heap)
+  cost = cost_for(size)
+  empty_room = @pool.capacity() * block_size
+  if cost > empty_room { fail :no_room(cost - empty_room) }
+
+  if @index.find(@pool, number) is some(head) { @remove(number, head) }
+  var discarded = 0
+  while cost > @free_room() {
+    oldest = @queue.first()
+    @remove(@pool.header(oldest).number, oldest)
+    discarded += 1
+  }
+
+  @add(number, heap, size)
+  discarded
+}
+
 // Overwrites `heap` with an application's heap, which has to be the same size, and removes it.
 pub fn Store.resume(edit self, number: u32, edit heap: [u8]) fails Refused {
   spec is_there = is_in(old @held, number)
