@@ -33,6 +33,20 @@ fn Model.suspend(edit self, number: u32, heap: [u8]) {
   @held = others + [Held { number, heap, cost }]
 }
 
+// The loop that callers used to write. It works on a copy, so that a refusal changes nothing.
+fn Model.suspend_making_room(edit self, number: u32, heap: [u8]) -> Int {
+  var trial = copy self, discarded = 0
+  while refusal_of(() => trial.suspend(number, heap)) is some(refusal) {
+    if refusal is not :no_room(_) { fail refusal }
+    oldest = trial.held.find_where(app => app.number != number) else fail refusal
+    trial.held.remove(oldest)
+    discarded += 1
+  }
+
+  @held = trial.held
+  discarded
+}
+
 fn Model.discard(edit self, number: u32) {
   _ = @heap_of(number)
   @held.retain(app => app.number != number)
@@ -77,7 +91,7 @@ const numbers: List<u32> = [0, 1, 2, 0x4000_0000, 0x8000_0000, 0xffff_fffe, 0xff
 fn take_step(edit store: Store, edit model: Model) {
   number = numbers[Sim.below(numbers.size)]
   extra = if Sim.below(8) == 7 { [1, 4095, 4096][Sim.below(3)] } else { 0 }
-  match Sim.below(8) {
+  match Sim.below(10) {
     0..=3 => {
       heap = random_heap(Sim.below(5)) + List.filled(extra, u8(1))
       expect refusal_of(() => store.suspend(number, heap))
@@ -97,6 +111,13 @@ fn take_step(edit store: Store, edit model: Model) {
         == refusal_of(() => model.read_page(number, page_number, edit expected))
       expect found == expected
     }
+    7 | 8 => {
+      heap = random_heap(Sim.below(9)) + List.filled(extra, u8(1))
+      var found: Int? = none, expected: Int? = none
+      expect refusal_of(() => { found = store.suspend_making_room(number, heap) })
+        == refusal_of(() => { expected = model.suspend_making_room(number, heap) })
+      expect found == expected
+    }
     else => {
       expect refusal_of(() => store.discard(number)) == refusal_of(() => model.discard(number))
     }
@@ -106,7 +127,7 @@ fn take_step(edit store: Store, edit model: Model) {
 test "a store agrees with a plain list of heaps" (size: u16) {
   set_time_limit(120s)
   var store = Store(size), model = Model { empty_room: plain_room(size) }
-  for _ in 0..40 {
+  for _ in 0..50 {
     take_step(edit store, edit model)
     expect store.free_room() == model.free_room()
     expect store.numbers() == model.held.map(app => app.number)
