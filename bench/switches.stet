@@ -68,13 +68,20 @@ fn switch_among_heaps(mebibytes: Size, count: Size) {
   if organiser.store.free_room() != empty_room { panic("some room was lost") }
 }
 
-// Fills the largest store with the smallest applications, so that any call that took time by how
-// many there are would miss the limit by far. Their numbers are `step` apart.
-fn crowd_with_blank_pages(step: u32) {
-  var store = Store(1 << 30), rng = random.new(1), page = [u8(0); page_size]
+// Fills a store with the smallest applications, numbered `step` apart, and returns how many fit.
+fn fill_with_blank_pages(edit store: Store, step: u32) -> Size {
+  page = [u8(0); page_size]
   count = store.free_room() / Store.cost_of(page)
   for i in 0..count { store.suspend(u32(i) * step, page) }
   if store.free_room() >= Store.cost_of(page) { panic("the store isn't full") }
+  count
+}
+
+// Crowds the largest store, so that any call that took time by how many applications there are
+// would miss the limit by far.
+fn crowd_with_blank_pages(step: u32) {
+  var store = Store(1 << 30), rng = random.new(1), page = [u8(0); page_size]
+  count = fill_with_blank_pages(edit store, step)
 
   began = Clock.monotonic()
   for _ in 0..switch_count {
@@ -89,13 +96,30 @@ fn crowd_with_blank_pages(step: u32) {
 
   check_time("{switch_count} rounds of each call among {count} numbers, {step} apart", began)
   if store.numbers().size != count or page != [u8(0); page_size] { panic("something was lost") }
+  make_room_in_crowd(edit store, count, step)
+}
+
+// Each round discards the oldest for a new number, and then replaces that number's heap.
+fn make_room_in_crowd(edit store: Store, count: Size, step: u32) {
+  page = [u8(0); page_size]
+  added = List.filled_by(switch_count, i => u32(count + i) * step)
+  expected = store.numbers()[switch_count..] + added
+
+  began = Clock.monotonic()
+  for number in added {
+    if store.suspend_making_room(number, page) != 1 { panic("one should have been discarded") }
+    if store.suspend_making_room(number, page) != 0 { panic("none should have been discarded") }
+  }
+
+  check_time("{switch_count} rounds of making room among them", began)
+  if store.numbers() != expected { panic("the wrong ones were discarded") }
 }
 
 // No two nearby words share their upper bits, so a page of these won't shrink, and no two pages are
 // the same.
 fn noise_word(i: Size) -> u32 { u32.wrap(1024 * (i + 1) + (i >> 22)) }
 
-// Fills the largest store with one heap, to its last block.
+// Fills the largest store with one heap, to its last block, by suspending and then by making room.
 fn fill_with_one_heap() {
   page_count = 257_922
   word_count = page_count * page_size / 4
@@ -109,14 +133,24 @@ fn fill_with_one_heap() {
   store.read_page(1, page_count - 1, edit page)
   if page != heap.last_items(page_size) { panic("the last page came back changed") }
 
-  heap.fill(0)
-  store.resume(1, edit heap)
-  for i in 0..word_count {
-    if heap.load_le32(4 * i) != noise_word(i) { panic("the heap came back changed") }
-  }
-
+  resume_noise(edit store, 1, edit heap)
   if store.free_room() != empty_room { panic("some room was lost") }
   Console.print("one heap of {page_count} pages filled 1024 MiB, and came back")
+
+  count = fill_with_blank_pages(edit store, 2)
+  began = Clock.monotonic()
+  if store.suspend_making_room(1, heap) != count { panic("all should have been discarded") }
+  check_time("making room for it by discarding {count} applications", began)
+  resume_noise(edit store, 1, edit heap)
+  if store.free_room() != empty_room { panic("some room was lost") }
+}
+
+fn resume_noise(edit store: Store, number: u32, edit heap: [u8]) {
+  heap.fill(0)
+  store.resume(number, edit heap)
+  for i in 0..heap.size / 4 {
+    if heap.load_le32(4 * i) != noise_word(i) { panic("the heap came back changed") }
+  }
 }
 
 fn main() {
