@@ -93,7 +93,11 @@ pub fn Pool.new(size: Size) -> Pool {
 }
 
 // How many blocks there are, free or not.
-pub fn Pool.capacity(self) -> Size { @blocks.size }
+pub fn Pool.capacity(self) -> Size {
+  claim result == @block_count()
+
+  @blocks.size
+}
 
 pub fn Pool.free_count(self) -> Size {
   claim result == @free_blocks() <= @block_count()

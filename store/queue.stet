@@ -92,7 +92,13 @@ pub fn Queue.remove(edit self, edit pool: Pool, head: u32) {
 }
 
 // Returns the head of the application that's been suspended longest.
-pub fn Queue.first(self) -> u32 { @oldest }
+pub fn Queue.first(self) -> u32 {
+  claim every pool: Pool {
+    if @is_valid(pool) and not @heads.is_empty() { result == @heads[0] }
+  }
+
+  @oldest
+}
 
 // Returns the applications' numbers, oldest first.
 pub fn Queue.numbers(self, pool: Pool) -> List<u32> {

@@ -39,8 +39,8 @@ pub type Store {
 }
   // No room is ever lost.
   claim 256 * @pool.free_blocks() == room_in(@size) - total_cost(@held)
-  // The blocks and their links fit in the size.
-  claim 260 * @pool.block_count() <= @size
+  // There are as many blocks as fit in the size, along with their links.
+  claim 260 * @pool.block_count() <= @size < 260 * (@pool.block_count() + 1)
   claim @index.is_valid(@pool) and @queue.is_valid(@pool)
   claim all_agree(@pool, @index, @queue, @held)
 
@@ -97,6 +97,21 @@ pub fn Store.suspend(edit self, number: u32, heap: [u8]) fails Refused {
 // Suspends a heap, after discarding the longest suspended applications until it fits. Returns how
 // many it discarded, not counting one that it replaced.
 pub fn Store.suspend_making_room(edit self, number: u32, heap: [u8]) -> Size fails Refused {
+  spec others = all_but(old @held, number)
+  spec excess = heap_cost(heap) - room_in(old @size)
+
+  claim if not is_heap(heap) { fails :wrong_size }
+  claim if is_heap(heap) and excess > 0 { fails :no_room(lacking) and lacking == excess }
+  claim if is_heap(heap) and excess <= 0 { succeeds }
+  claim if succeeds { result <= others.size and @size == old @size }
+  claim if succeeds { @held == others[result..] + [Suspended { number, heap }] }
+
+  // The heap wouldn't have fitted if any fewer had been discarded.
+  claim if succeeds {
+    every fewer in 0..result { total_cost(others[fewer..]) + excess > 0 }
+  }
+
+  claim if fails { identical(self, old self) }
   claim never allocates
 
   size = measure(heap)
@@ -104,11 +119,18 @@ pub fn Store.suspend_making_room(edit self, number: u32, heap: [u8]) -> Size fai
   empty_room = @pool.capacity() * block_size
   if cost > empty_room { fail :no_room(cost - empty_room) }
 
+  proof finds_what_is_held(self, number)
   if @index.find(@pool, number) is some(head) { @remove(number, head) }
   var discarded = 0
   while cost > @free_room() {
-    oldest = @queue.first()
-    @remove(@pool.header(oldest).number, oldest)
+    spec left = @held.size
+
+    invariant 0 <= discarded <= others.size and discarded <= @pool.free_blocks()
+    invariant @held == others[discarded..] and @size == old @size
+    invariant every fewer in 0..discarded { total_cost(others[fewer..]) + excess > 0 }
+    decreases left
+
+    @remove_oldest()
     discarded += 1
   }
 
@@ -250,4 +272,15 @@ fn Store.remove(edit self, number: u32, head: u32) {
   proof queue.stays_valid(@queue, unqueued, @pool)
   @held = proof_only(all_but(@held, number))
   proof agree_after_removing(old self, @pool, @index, @queue, head, number)
+}
+
+fn Store.remove_oldest(edit self) {
+  proved require not @held.is_empty()
+  claim @held == (old @held)[1..] and @size == old @size
+  claim @pool.free_blocks() > (old @pool).free_blocks()
+
+  head = @queue.first()
+  number = @pool.header(head).number
+  proof finds_what_is_held(self, number)
+  @remove(number, head)
 }
