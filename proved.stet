@@ -8,6 +8,7 @@ must not panic
 import ./codec/round_trip
 import ./pagepress { Store, compress, compress_into, decompress, decompress_into }
 import ./store/model { compressed_size, compressed_total, heap_cost }
+import ./store/store { are_alike }
 
 // Every page comes back byte for byte.
 pub fn comes_back(page: [u8]) -> Bool {
@@ -119,6 +120,53 @@ pub fn is_accepted_when_it_fits(edit store: Store, number: u32, heap: [u8]) -> B
   }
 
   cost <= room and store.free_room() == room - cost
+}
+
+// When a heap fits anyway, making room discards nothing, and leaves the store as suspending does.
+pub fn is_plain_when_it_fits(store: Store, number: u32, heap: [u8]) -> ProofOnly<Bool> {
+  claim result
+
+  var plain = copy store, roomy = copy store
+  plain.suspend(number, heap) catch _ { return proof_only(true) }
+  discarded = roomy.suspend_making_room(number, heap) catch _ { return proof_only(false) }
+  proof_only(discarded == 0 and are_alike(roomy, plain))
+}
+
+// Making room never damages another application. One is lost only whole, and only if the call
+// succeeded and said that it discarded some.
+pub fn others_are_kept_or_discarded(
+  edit store: Store,
+  number: u32,
+  page_number: Int,
+  other: u32,
+  heap: [u8],
+) -> Bool {
+  require other != number
+  claim result
+
+  var before = [u8(0); 4096], after = [u8(0); 4096]
+  store.read_page(number, page_number, edit before) catch _ { return true }
+  discarded = store.suspend_making_room(other, heap) catch _ { 0 }
+  store.read_page(number, page_number, edit after) catch e {
+    return e is :not_there and discarded > 0
+  }
+
+  after == before
+}
+
+// The heap that room was made for comes back byte for byte.
+pub fn comes_back_after_making_room(
+  edit store: Store,
+  number: u32,
+  heap: [u8],
+  edit buffer: [u8],
+) -> Bool {
+  require buffer.size == heap.size
+  claim result
+
+  _ = store.suspend_making_room(number, heap) catch _ { return true }
+  store.resume(number, edit buffer) catch _ { return false }
+  buffer == heap
 }
 
 // An empty store of 64 KiB or more has at least 97% of its size as room.

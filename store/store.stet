@@ -44,6 +44,9 @@ pub type Store {
   claim @index.is_valid(@pool) and @queue.is_valid(@pool)
   claim all_agree(@pool, @index, @queue, @held)
 
+// Whether no call can tell two stores apart. Each call's claims give its answer from just these.
+pub spec fn are_alike(a: Store, b: Store) -> Bool { a.held == b.held and a.size == b.size }
+
 // Makes an empty store, and takes all the memory that it will ever need.
 pub fn Store.new(size: Int) -> Store fails Refused {
   claim if 0 <= size <= 1 << 30 { succeeds } else { fails :bad_store_size }
