@@ -49,7 +49,7 @@ readme_block text 1 | diff - printed.txt
 use_program strict.stet
 release
 out/main | grep -x '773 bytes for a page of 7s'
-out/main | grep -x '1280 of 64512 bytes for a heap of 7s'
+out/main | grep -x '1280 of 64512 bytes for a heap of 7s, with 0 discarded'
 
 # A user's plain build goes a word at a time even with AVX-512, so it's machine code that no other
 # script runs. Nor does any other run a release.

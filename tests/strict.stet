@@ -39,8 +39,9 @@ pub fn use_store(size: Int, heap: [u8], page_number: Int) -> Text fails Refused 
   store.suspend(1, heap)
   room = renumber(edit store, 1, 2) + store.cost(2)
   store.read_page(2, page_number, edit page)
+  discarded = store.suspend_making_room(3, heap)
   for number in store.numbers() { store.discard(number) }
-  "{quoted} of {room} bytes for a heap of {page[0]}s"
+  "{quoted} of {room} bytes for a heap of {page[0]}s, with {discarded} discarded"
 }
 
 fn main() {
