@@ -66,6 +66,7 @@ refused: no application is suspended under that number
 | `Store.cost_of(heap)` | Returns the bytes of room that a heap would take. |
 | `store.free_room()` | Returns the bytes of room that are free. |
 | `store.suspend(number, heap)` | Keeps the heap as the newest. If the number is already there, this replaces its heap, whose room counts as free. |
+| `store.suspend_making_room(number, heap)` | Does the same, after discarding the longest suspended applications until the heap fits. Returns how many it discarded. |
 | `store.resume(number, edit heap)` | Overwrites your buffer, which has to be the heap's size, and removes the application. |
 | `store.read_page(number, page_number, edit page)` | Overwrites your one-page buffer with a page, counted from 0. The application stays where it is. |
 | `store.discard(number)` | Removes the application. |
@@ -77,17 +78,19 @@ A call that's refused fails with a `pagepress.Refused`, and changes nothing in t
 | Reason | When |
 |-|-|
 | `:bad_store_size` | The size given to `Store.new` is below 0 or above 1 GiB. |
-| `:not_there` | Nothing is suspended under the number. `suspend` never gives this. |
+| `:not_there` | Nothing is suspended under the number. Neither way of suspending gives this. |
 | `:no_such_page` | The page is past the heap's end, or before its start. |
 | `:wrong_size` | The heap isn't one or more whole pages, or the buffer isn't the size that's needed. |
 | `:no_room(lacking)` | The heap would fit with `lacking` more bytes of room. |
+
+**Making room.** `suspend` never discards another application. `suspend_making_room` discards them in the order of `numbers()`, whatever their sizes, and stops as soon as the heap fits. They're gone, just as after `discard`. A heap that it replaces counts as free room from the start, and isn't in the count that it returns. If the heap fits anyway, it returns 0 and does just what `suspend` does. It's only refused for no room if the heap wouldn't fit even in the empty store. Then it discards nothing, and `lacking` is the heap's cost less the empty store's room.
 
 **Room and cost.** The memory is cut into blocks of 256 bytes, each with a link of 4. An application takes one block for its bookkeeping, and then any free ones for its pages, each of which has two bytes for its size. So, in bytes:
 
     room of an empty store = 256 × floor(size / 260)
     cost of a heap         = 256 + 256 × ceil((sum of its pages' compressed sizes + 2 × pages) / 256)
 
-That makes the room about 98.5% of the size. A heap fits whenever its cost does, however scattered the free blocks are, and nothing else limits how many applications there can be. Beyond its size, a store keeps only its own few fields, and suspending, resuming, reading and discarding use no heap.
+That makes the room about 98.5% of the size. A heap fits whenever its cost does, however scattered the free blocks are, and nothing else limits how many applications there can be. Beyond its size, a store keeps only its own few fields, and suspending, making room, resuming, reading and discarding use no heap.
 
 ## The demo
 demo/ fills a store with made-up applications, switches among them 1,000 times, and then resumes them all.
@@ -123,7 +126,7 @@ demo/ fills a store with made-up applications, switches among them 1,000 times, 
 
 With AVX-512 the code works on 16 words at a time, and codec/links.stet explains how that's done with a dictionary. Without it, the dictionary is used a word at a time. A development build, such as `stet run` makes, does the same with no vector instructions, and takes about 3.5 s to compress and restore 512 MiB of heaps. Each call also prefetches the memory just after its input, so going through pages in the order that they lie in memory is quickest.
 
-`stet build bench/switches.stet -o tmp/switches && tmp/switches` keeps a 256 MiB store full of the demo's heaps. It does 20,000 switches, each of which resumes one and suspends another, in 2 s with AVX-512 and 3.5 s without. A call takes time by the size of the applications concerned, and at most 32 steps for each search for a number. Suspending compresses a heap twice, since it has to know the cost before it changes anything.
+`stet build bench/switches.stet -o tmp/switches && tmp/switches` keeps a 256 MiB store full of the demo's heaps. It does 20,000 switches, each of which resumes one and suspends another, in 2 s with AVX-512 and 3.5 s without. A call takes time by the size of the applications concerned, including any that it discards to make room, and at most 32 steps for each search for a number. Suspending compresses a heap twice, since it has to know the cost before it changes anything.
 
 **To time your own program, use `stet release`.** Stet only lets an added package choose its code for AVX-512 in a release, which proves that both ways give the same answers. Your plain `stet build` goes a word at a time on any processor.
 
@@ -141,11 +144,12 @@ The rules of the four calls for single pages hold for every page and every input
 "The format" there is codec/model.stet, which says it a word at a time and shares no code with the package.
 
 The store's rules hold for any store, after any calls, and assume nothing of what you pass.
-- Each call does what it would to a plain list of numbered heaps (store/model.stet). So a heap or one of its pages comes back byte for byte, whatever has happened to the others, and the numbers are listed in the order that they were last suspended.
-- Free room is always the empty store's room less the costs of what it holds, by the formulas above. A heap is accepted exactly when its cost fits, and otherwise the refusal says just what's lacking.
+- Each call does what it would to a plain list of numbered heaps (store/model.stet). So a heap or one of its pages comes back byte for byte, whatever has happened to the others, unless it was discarded to make room. The numbers are listed in the order that they were last suspended.
+- Free room is always the empty store's room less the costs of what it holds, by the formulas above. `suspend` accepts a heap exactly when its cost fits, and `suspend_making_room` exactly when it would fit in the empty store. Otherwise the refusal says just what's lacking.
+- Making room discards strictly from the longest suspended on, and returns how many it discarded. The heap wouldn't have fitted with any fewer gone. When it fits anyway, the store has the same heaps, order and room as after `suspend`.
 - A cost is at least the sum of the pages' compressed sizes, and at most 3% more, plus 4 bytes a page, plus 1 KiB. An empty store of 64 KiB or more has at least 97% of its size as room.
 - A refusal gives the first reason that applies, and changes nothing.
-- No call panics or runs forever. Suspending, resuming, reading and discarding never allocate, which is checked as it is for `compress_into`. `Store.new` and `numbers` can run out of memory.
+- No call panics or runs forever. Suspending, making room, resuming, reading and discarding never allocate, which is checked as it is for `compress_into`. `Store.new` and `numbers` can run out of memory.
 - A store never has more blocks, at 260 bytes each, than fit in its size. That it takes them from the system all at once was only measured by hand. The system hands out whole pages, so a process grows by a little more: about 28 KiB more for a store of 1 GiB.
 
 The proofs are about the source, and stop short of the compiler and the processor. A few indexes that are proved safe are checked at run time as well.
@@ -157,7 +161,7 @@ The proofs are about the source, and stop short of the compiler and the processo
   - It agrees with the plain version on 54,000 inputs, most of them damaged or never written by this package, and writes nothing around its buffers (test/odd_input.sh). So do the plain build and the release of a program that adds the package (slow/importer.sh).
 - The sample heaps take about half the space, and 512 MiB of them go there and back in under ten seconds, in both those builds and in a development build (test/large.sh). The other speeds above were measured by hand.
 - In those three builds, the compiler counts at most 5 KiB of stack for `compress_into` and `decompress_into` (test/stack.sh). That leaves out the C library's `memmove` and the like, for which a release allows about 1 KiB more.
-- The store's speed, with AVX-512 and without it. The 20,000 switches in 256 MiB take under ten seconds. So do 5,000 in 1 GiB, and 20,000 rounds of suspending, resuming, reading and discarding among two million applications (test/store.sh). That script also fills a store of 1 GiB with a single heap, and gets it back.
+- The store's speed, with AVX-512 and without it. The 20,000 switches in 256 MiB take under ten seconds. So do 5,000 in 1 GiB, and 20,000 rounds of suspending, resuming, reading and discarding among two million applications, and as many of making room among them (test/store.sh). That script also fills a store of 1 GiB with a single heap, and gets it back. It then makes room for that heap by discarding two million applications, again in under ten seconds.
 - The store's example prints what's shown (test/readme.sh).
 - In a project that adds the package, both examples can be released, give the right answers and keep the code for AVX-512. A program that says `must not panic` can make all four calls and all of the store's, and rely on the sizes that they return (slow/importer.sh).
 
