@@ -131,28 +131,37 @@ With AVX-512 the code works on 16 words at a time, and codec/links.stet explains
 **To time your own program, use `stet release`.** Stet only lets an added package choose its code for AVX-512 in a release, which proves that both ways give the same answers. Your plain `stet build` goes a word at a time on any processor.
 
 ## What's proved
-The rules of the four calls for single pages hold for every page and every input, with AVX-512 and without it. They assume only that you pass buffers of the sizes above.
-- Every page comes back byte for byte, whether it's blank, packed or stored, and whatever your buffers held before (proved.stet).
-- Compressing writes what the format gives for that page alone, in the number of bytes that its tags call for. A page either shrinks, or is stored as it is after one byte, which happens only if packing wouldn't shrink it.
-- Input is accepted exactly when it's a known marker and then as many bytes as the marker and the tags call for. So a compressed page that's cut short, or has anything after it, is refused.
-- A refusal gives the true reason: too few bytes, too many, or the marker that isn't known.
-- Whatever is accepted is restored as the format says, even a packed page that this package would never write.
-- No call panics or runs forever, however its input is damaged.
+**Single pages.** These rules hold for every page and every input, with AVX-512 and without it. They assume only that you pass buffers of the sizes above.
+- Every page comes back byte for byte, whatever your buffers held before (proved.stet).
+- A page's compressed bytes are those that the format gives, and depend on that page alone.
+- A page either shrinks, or is stored as it is after one byte. It's only stored if packing wouldn't shrink it.
+- Input is accepted exactly when it starts with a known marker, and is as long as that marker and its tags call for. So a compressed page that's cut short, or has anything after it, is refused.
+- A refusal gives the true reason: too few bytes, too many, or an unknown marker.
+- Whatever is accepted is restored as the format says, even if it's damaged or this package would never write it.
 - Refused input leaves your page as it was, and `compress_into` leaves the rest of your buffer as it was.
-- `compress_into` and `decompress_into` never allocate. The compiler checks that in this package's own native build, and not in yours or in JavaScript. The other two allocate their results, so they can run out of memory.
+- No call panics or runs forever, however its input is damaged.
+- `compress_into` and `decompress_into` never allocate.
 
-"The format" there is codec/model.stet, which says it a word at a time and shares no code with the package.
+"The format" there is codec/model.stet, a definition that goes a word at a time and shares no code with the package.
 
-The store's rules hold for any store, after any calls, and assume nothing of what you pass.
-- Each call does what it would to a plain list of numbered heaps (store/model.stet). So a heap or one of its pages comes back byte for byte, whatever has happened to the others, unless it was discarded to make room. The numbers are listed in the order that they were last suspended.
-- Free room is always the empty store's room less the costs of what it holds, by the formulas above. `suspend` accepts a heap exactly when its cost fits, and `suspend_making_room` exactly when it would fit in the empty store. Otherwise the refusal says just what's lacking.
-- Making room discards strictly from the longest suspended on, and returns how many it discarded. The heap wouldn't have fitted with any fewer gone. When it fits anyway, the store has the same heaps, order and room as after `suspend`.
-- A cost is at least the sum of the pages' compressed sizes, and at most 3% more, plus 4 bytes a page, plus 1 KiB. An empty store of 64 KiB or more has at least 97% of its size as room.
+**The store.** These rules hold for any store, after any calls, whatever you pass. The proofs compare it with a plain list of numbered heaps (store/model.stet).
+- A heap, or any page of it, comes back byte for byte, whatever has happened to the others. Only making room removes an application that you didn't name.
+- The numbers are listed in the order that they were last suspended.
+- Free room is always the empty store's room less the costs of what it holds, by the formulas above.
+- `suspend` accepts a heap exactly when its cost fits, and `suspend_making_room` exactly when it would fit in the empty store. Otherwise the refusal says just how many bytes are lacking.
+- Making room discards the longest suspended first, stops as soon as the heap fits, and returns how many it discarded. If the heap fits anyway, the store has the same heaps, order and room as after `suspend`.
+- A cost is at least the sum of the pages' compressed sizes, and at most 3% more, plus 4 bytes a page, plus 1 KiB.
+- An empty store of 64 KiB or more has at least 97% of its size as room.
+- A store's blocks, at 260 bytes each, always fit in its size.
 - A refusal gives the first reason that applies, and changes nothing.
-- No call panics or runs forever. Suspending, making room, resuming, reading and discarding never allocate, which is checked as it is for `compress_into`. `Store.new` and `numbers` can run out of memory.
-- A store never has more blocks, at 260 bytes each, than fit in its size. That it takes them from the system all at once was only measured by hand. The system hands out whole pages, so a process grows by a little more: about 28 KiB more for a store of 1 GiB.
+- No call panics or runs forever.
+- Suspending, making room, resuming, reading and discarding never allocate.
 
-The proofs are about the source, and stop short of the compiler and the processor. A few indexes that are proved safe are checked at run time as well.
+**What the proofs leave out.**
+- They're about the source, and stop short of the compiler and the processor. They say nothing of speed or of stack.
+- `compress`, `decompress`, `Store.new` and `numbers` allocate, so they can run out of memory.
+- "Never allocate" is checked in this package's own native build, and not in yours or in JavaScript.
+- The memory that a store really takes was only measured by hand. A native build takes it all when the store is made, and a little more than its size: about 28 KiB more for 1 GiB. In JavaScript, a store takes about 1.7 times its size.
 
 ## What's only tested
 - That the format is the one that codec/format.stet describes. The code is compared with a plain version that was written from that description (tests/plain.stet), and with a page that was packed by hand.
