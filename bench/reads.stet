@@ -1,7 +1,9 @@
 // Times reading every page of a 256 MiB heap, and checks every byte that's read.
 
 import pagepress { Store, page_size }
-import ../tests/numbered { blank_heap, pointer_heap }
+import random
+import ../tests/numbered { blank_heap, heap_of, pointer_heap, pointer_page }
+import ../tests/pages { blank_page, mixed_page, noise_page }
 
 const page_count = 65_536
 const time_limit = 10s
@@ -47,7 +49,51 @@ fn read_blank_heap() {
   time_reads("blank, last to first", store, heap, n => page_count - 1 - n)
 }
 
+fn shuffled(count: Size, edit rng: random.Rng) -> List<Int> {
+  var numbers = List.filled_by(count, n => n)
+  rng.shuffle(edit numbers)
+  numbers
+}
+
+// Fills the store with the smallest applications, and discards them in a random order. That leaves
+// its free blocks in pairs that are far apart, so following a chain keeps missing the cache.
+fn scatter(edit store: Store, edit rng: random.Rng) {
+  page = blank_page()
+  count = store.free_room() / Store.cost_of(page)
+  for number in 0..count { store.suspend(u32(number), page) }
+  for number in shuffled(count, edit rng) { store.discard(u32(number)) }
+}
+
+fn any_page(seed: Int) -> List<u8> {
+  var rng = random.new(seed)
+  match rng.below(4) {
+    0 => blank_page()
+    1 => pointer_page(rng.below(page_count))
+    2 => noise_page(seed)
+    else => mixed_page(seed)
+  }
+}
+
+fn read_in_each_order(kind: Str, edit store: Store, heap: [u8], edit rng: random.Rng) {
+  store.suspend(1, heap)
+  order = shuffled(page_count, edit rng)
+  time_reads("{kind}, first to last", store, heap, n => n)
+  time_reads("{kind}, last to first", store, heap, n => page_count - 1 - n)
+  time_reads("{kind}, shuffled", store, heap, n => order[n])
+}
+
+// The limit holds whatever the pages hold, in any order, and however scattered the store is.
+fn read_each_kind_of_heap() {
+  var store = Store(1 << 30), rng = random.new(1)
+  scatter(edit store, edit rng)
+  read_in_each_order("scattered blank", edit store, blank_heap(page_count), edit rng)
+  read_in_each_order("scattered pointers", edit store, pointer_heap(page_count), edit rng)
+  read_in_each_order("scattered noise", edit store, heap_of(page_count, noise_page), edit rng)
+  read_in_each_order("scattered mixture", edit store, heap_of(page_count, any_page), edit rng)
+}
+
 fn main() {
+  read_each_kind_of_heap()
   read_pointer_heap()
   read_blank_heap()
 }
