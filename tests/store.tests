@@ -1,17 +1,12 @@
 // The store as a caller sees it, in the cases that its owner gave.
 
 import pagepress { Refused, Store, compress }
-import ./pages { blank_page, page_of }
-
-fn pointer_page() -> List<u8> {
-  page_of(List.filled_by(1024, i => u32(0x2000_0000 + 4 * (i + 1))))
-}
+import ./numbered { blank_heap, heap_of, mixed_heap, noise_page, pointer_heap, pointer_page }
+import ./pages { blank_page }
 
 // Noise pages `first` to `last`, none of which shrinks.
-fn noise(first: Int, last: Int) -> List<u8> {
-  var heap = List<u8>()
-  for word in 1024 * first..1024 * (last + 1) { heap.put_le32(u32(1024 * (word + 1))) }
-  heap
+fn noise(first: Size, last: Size) -> List<u8> {
+  heap_of(last - first + 1, i => noise_page(first + i))
 }
 
 fn small_store() -> Store { Store(64 << 10) }
@@ -35,21 +30,33 @@ fn expect_back(edit store: Store, number: u32, heap: [u8]) {
   expect buffer == heap
 }
 
+fn expect_page(store: Store, number: u32, page_number: Int, expected: [u8]) {
+  var page = buffer_of(4096)
+  store.read_page(number, page_number, edit page)
+  expect page == expected
+}
+
+fn expect_no_page(store: Store, number: u32, page_number: Int) {
+  var page = buffer_of(4096)
+  expect store.read_page(number, page_number, edit page) fails :no_such_page
+  expect page == buffer_of(4096)
+}
+
 test "the cases' pages have the sizes that they assume" {
-  expect compress(pointer_page()).size == 2061 and compress(noise(15, 15)).size == 4097
+  expect compress(pointer_page(0)).size == 2061 and compress(noise(15, 15)).size == 4097
 }
 
 test "an application is suspended, read and resumed" {
   var store = small_store(), page = buffer_of(4096)
   empty_room = store.free_room()
-  heap = blank_page() + pointer_page() + noise(0, 0)
+  heap = blank_page() + pointer_page(0) + noise(0, 0)
   quoted = Store.cost_of(heap)
   store.suspend(7, heap)
   expect store.page_count(7) == 3 and store.cost(7) == quoted and 6159 <= quoted <= 7379
   expect store.free_room() == empty_room - quoted
 
   store.read_page(7, 1, edit page)
-  expect page == pointer_page()
+  expect page == pointer_page(0)
   expect store.read_page(7, 3, edit page) fails :no_such_page
 
   expect_back(edit store, 7, heap)
@@ -98,7 +105,7 @@ test "scattered room is as good as any" {
 
 test "replacing makes an application the newest, and reading doesn't move it" {
   var store = small_store(), page = buffer_of(4096)
-  for number in [5, 0, u32.max_value(), 9] { store.suspend(number, pointer_page()) }
+  for number in [5, 0, u32.max_value(), 9] { store.suspend(number, pointer_page(0)) }
   store.read_page(5, 0, edit page)
   store.suspend(0, blank_page() + blank_page())
   store.discard(9)
@@ -108,7 +115,7 @@ test "replacing makes an application the newest, and reading doesn't move it" {
 
 test "a refusal gives the first reason that applies, and changes nothing" {
   var store = small_store(), buffer = buffer_of(12_288)
-  heap = pointer_page() + pointer_page()
+  heap = pointer_page(0) + pointer_page(0)
   store.suspend(3, heap)
   for size in [0, 4095, 4097] {
     expect store.suspend(3, buffer[..size]) fails :wrong_size
@@ -140,6 +147,56 @@ test "10,000 blank pages fit in 64 KiB" {
   expect_back(edit store, 1, heap)
 }
 
+// test/reads.sh has the cases with 65,536 pages.
+test "every page of a heap can be read, and none beyond it" {
+  var store = Store(64 << 20)
+  page_counts = [1, 2, 255, 256, 257, 1000, 3000]
+  heap = mixed_heap(3000)
+  for count in page_counts { store.suspend(u32(count), heap[..count * 4096]) }
+
+  for count in page_counts {
+    for k in 0..count { expect_page(store, u32(count), k, heap.chunk(k, 4096)) }
+    expect_no_page(store, u32(count), -1)
+    expect_no_page(store, u32(count), count)
+  }
+}
+
+test "every page of a scattered heap can be read" {
+  var store = Store(64 << 20), count = u32(0)
+  page = blank_page()
+  loop {
+    store.suspend(count, page) catch :no_room(_) { break }
+    count += 1
+  }
+
+  expect count == 129_055
+  for number in 0..count by 2 { store.discard(number) }
+  heap = mixed_heap(3000)
+  store.suspend(200_000, heap)
+  for k in reverse 0..3000 { expect_page(store, 200_000, k, heap.chunk(k, 4096)) }
+
+  store.discard(200_000)
+  for number in 1..count by 2 { store.discard(number) }
+  expect store.free_room() == 66_076_416
+}
+
+test "a page is read from the heap that was suspended last" {
+  var store = Store(64 << 20)
+  store.suspend(1, pointer_heap(3000))
+  expect_page(store, 1, 2999, pointer_page(2999))
+
+  store.suspend(1, mixed_heap(1000))
+  expect_page(store, 1, 998, noise_page(998))
+  expect_page(store, 1, 999, blank_page())
+  expect_no_page(store, 1, 2999)
+}
+
+test "heaps of 256 pages have the costs that the owner gave" {
+  expect Store.cost_of(blank_heap(256)) == 1024
+  expect Store.cost_of(pointer_heap(256)) == 528_384
+  expect Store.cost_of(mixed_heap(256)) == 524_288
+}
+
 // test/store.sh makes the store of 1 GiB.
 test "a store's size is from 0 to 1 GiB" {
   var store = Store(0)
@@ -151,8 +208,8 @@ test "a store's size is from 0 to 1 GiB" {
 
 test "making room discards nothing if the heap fits anyway" {
   var store = small_store()
-  store.suspend(1, pointer_page())
-  expect store.suspend_making_room(2, pointer_page()) == 0
+  store.suspend(1, pointer_page(0))
+  expect store.suspend_making_room(2, pointer_page(0)) == 0
   expect store.numbers() == [1, 2] and store.free_room() == 59_392
 }
 

@@ -146,6 +146,30 @@ test "a store agrees with a plain list of heaps" (size: u16) {
   expect store.free_room() == model.empty_room
 }
 
+// The heaps above are short. Most of this one's pages are blank, so that it's quick to make.
+test "a long heap takes just its cost, and any of its pages can be read" (length: u16, gaps: u8) {
+  var heap = List<u8>()
+  for _ in 0..=length % 600 {
+    heap.append(if Sim.below(16) == 15 { random_heap(1) } else { blank_page() })
+  }
+
+  // It has to fill the gaps that are left between some small applications.
+  var store = Store((plain_cost(heap) + Int(gaps) * 1024) / 256 * 260), page = blank_page()
+  for number in 1..=2 * u32(gaps) { store.suspend(number, page) }
+  for number in 1..=2 * u32(gaps) by 2 { store.discard(number) }
+  store.suspend(0, heap)
+  expect store.free_room() == Int(gaps) * 512
+
+  for i in reverse 0..heap.size / 4096 {
+    store.read_page(0, i, edit page)
+    expect page == heap.chunk(i, 4096)
+  }
+
+  var resumed = List.filled(heap.size, u8(0xa5))
+  store.resume(0, edit resumed)
+  expect resumed == heap
+}
+
 test "a heap costs what the formula gives, which is within the limits" (page_count: u8) {
   heap = random_heap(1 + page_count % 8)
   cost = Store.cost_of(heap)
