@@ -12,13 +12,14 @@ None.
 6. Heaps of zeros, small integers and nearby pointers take about half the space, and a few hundred megabytes take no more than seconds, even in a development build.
 7. Every processor and every kind of build gives the same bytes.
 8. A program that says `must not panic` can use the package, including the store.
-9. A suspended application comes back byte for byte, whatever has been suspended, replaced, resumed or discarded around it. Only making room discards one that I didn't name.
+9. A suspended application, or any page that I read of it, comes back byte for byte as it was last suspended, whatever has been suspended, replaced, resumed or discarded around it. Only making room discards one that I didn't name.
 10. No room is ever lost. A store's free room is always its empty room less the costs of what it holds, and a heap is accepted exactly when its cost fits, however scattered the free room is. When making room, it only has to fit in the empty store.
 11. A refused call changes nothing, in the store or in my buffer.
 12. All that a store keeps fits in its size plus 1 KiB, taken when it's made. Suspending, making room, resuming, reading and discarding use only fixed scratch memory, and take time by the size of the applications concerned, whichever numbers I choose. Only room limits how many it holds.
 13. A heap's cost depends on the heap alone. It's at least the sum of its pages' compressed sizes, and at most 3% more, plus 4 bytes a page, plus 1 KiB. An empty store of 64 KiB or more has at least 97% of its size as room.
 14. Making room discards applications strictly from the longest suspended on, and never one more once the heap fits.
 15. When the heap fits anyway, making room leaves the store just as an ordinary suspend would.
+16. In an optimized build, reading every page of a heap of up to 256 MiB takes under ten seconds, in any order, whatever its pages hold and however scattered the store is. Reading changes nothing, and works on a store that I may only look at.
 
 ## Other rules
 - Words are read as little-endian on every machine.

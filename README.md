@@ -85,7 +85,7 @@ A call that's refused fails with a `pagepress.Refused`, and changes nothing in t
 
 **Making room.** `suspend` never discards another application. `suspend_making_room` discards them in the order of `numbers()`, whatever their sizes, and stops as soon as the heap fits. They're gone, just as after `discard`. A heap that it replaces counts as free room from the start, and isn't in the count that it returns. If the heap fits anyway, it returns 0 and does just what `suspend` does. It's only refused for no room if the heap wouldn't fit even in the empty store. Then it discards nothing, and `lacking` is the heap's cost less the empty store's room.
 
-**Room and cost.** The memory is cut into blocks of 256 bytes, each with a link of 4. An application takes one block for its bookkeeping, and then any free ones for its pages, each of which has two bytes for its size. So, in bytes:
+**Room and cost.** The memory is cut into blocks of 256 bytes, each with a link of 4. An application takes one block for its bookkeeping, and then any free ones for its pages, each of which takes two bytes more than its compressed size. So, in bytes:
 
     room of an empty store = 256 × floor(size / 260)
     cost of a heap         = 256 + 256 × ceil((sum of its pages' compressed sizes + 2 × pages) / 256)
@@ -127,6 +127,13 @@ demo/ fills a store with made-up applications, switches among them 1,000 times, 
 With AVX-512 the code works on 16 words at a time, and codec/links.stet explains how that's done with a dictionary. Without it, the dictionary is used a word at a time. A development build, such as `stet run` makes, does the same with no vector instructions, and takes about 3.5 s to compress and restore 512 MiB of heaps. Each call also prefetches the memory just after its input, so going through pages in the order that they lie in memory is quickest.
 
 `stet build bench/switches.stet -o tmp/switches && tmp/switches` keeps a 256 MiB store full of the demo's heaps. It does 20,000 switches, each of which resumes one and suspends another, in 2 s with AVX-512 and 3.5 s without. A call takes time by the size of the applications concerned, including any that it discards to make room, and at most 32 steps for each search for a number. Suspending compresses a heap twice, since it has to know the cost before it changes anything.
+
+`stet build bench/reads.stet -o tmp/reads && tmp/reads` reads every page of a 256 MiB heap. That takes 0.1 to 0.9 s, depending on what the pages hold, the order, the processor and how scattered the store is. The heap starts with a table that says where every eighth page is, and a read:
+1. follows one link in that table for every 256 pages before the one that you want. For any of the first eight pages, it's one for every 256 pages in the heap.
+2. steps over at most seven pages, which takes up to 17 links each.
+3. restores the page.
+
+So a page takes 1 or 2 µs in a heap of up to 256 MiB, or up to about 15 µs if the store is scattered and there's no AVX-512. Only the first step grows with the heap, by about 8 µs for a million pages. Reading every page of 1 GiB takes about 1 s, and of 5 GiB about 8 s.
 
 **To time your own program, use `stet release`.** Stet only lets an added package choose its code for AVX-512 in a release, which proves that both ways give the same answers. Your plain `stet build` goes a word at a time on any processor.
 
@@ -171,6 +178,7 @@ With AVX-512 the code works on 16 words at a time, and codec/links.stet explains
 - The sample heaps take about half the space, and 512 MiB of them go there and back in under ten seconds, in both those builds and in a development build (test/large.sh). The other speeds above were measured by hand.
 - In those three builds, the compiler counts at most 5 KiB of stack for `compress_into` and `decompress_into` (test/stack.sh). That leaves out the C library's `memmove` and the like, for which a release allows about 1 KiB more.
 - The store's speed, with AVX-512 and without it. The 20,000 switches in 256 MiB take under ten seconds. So do 5,000 in 1 GiB, and 20,000 rounds of suspending, resuming, reading and discarding among two million applications, and as many of making room among them (test/store.sh). That script also fills a store of 1 GiB with a single heap, and gets it back. It then makes room for that heap by discarding two million applications, again in under ten seconds.
+- Reading every page of a 256 MiB heap takes under ten seconds, with AVX-512 and without it. That's timed for blank pages, pointers, noise and a mixture, read forward, backward and shuffled, in a store of 1 GiB whose free blocks were shuffled (test/reads.sh).
 - The store's example prints what's shown (test/readme.sh).
 - In a project that adds the package, both examples can be released, give the right answers and keep the code for AVX-512. A program that says `must not panic` can make all four calls and all of the store's, and rely on the sizes that they return (slow/importer.sh).
 

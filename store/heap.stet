@@ -1,15 +1,25 @@
-// A heap as the bytes of a chain. Each page is its compressed size, in two bytes, and then its
-// compressed bytes. Pages follow each other with no padding, and can cross from block to block.
+// A heap as the bytes of a chain, which are a table and then the pages.
+//
+// Each page is its compressed size, in two bytes, and then its compressed bytes without their
+// marker, since the size says which that is. Pages follow each other with no padding, and can cross
+// from block to block.
+//
+// The table has the byte that each page saves. Each whole group of eight pages uses its eight bytes
+// for a bookmark of where the group ends, so a read needn't step over the groups before its own.
 
 part proofs/heap
 
+import ../codec/format { blank_marker, packed_marker, stored_marker }
 import ../codec/model as codec { is_compressed }
 import ../codec/round_trip
 import ../pagepress { compress_into, decompress_into, max_compressed_size, page_size }
+import ./header { block_size }
 import ./model { compressed_size, compressed_total, page_of }
-import ./pool { Cursor, Pool, chain_length }
+import ./pool { Bookmark, Cursor, Pool, bookmark_size, chain_length, is_bookmark }
 
 const size_field = 2
+const pages_per_group = bookmark_size
+const zeros = [u8(0); block_size]
 
 // How many bytes `write` would add for this heap.
 pub fn stored_size(heap: [u8]) -> Size {
@@ -17,7 +27,7 @@ pub fn stored_size(heap: [u8]) -> Size {
 
   var scratch = [u8(0); max_compressed_size], total = 0
   for i in 0..heap.size / page_size {
-    invariant total == start_of(heap, i)
+    invariant total == compressed_total(heap, i) + 2 * i
 
     size = compress_into(heap.chunk(i, page_size), edit scratch)
     proof has_its_size(page_of(heap, i), scratch[..size])
@@ -31,17 +41,31 @@ pub fn stored_size(heap: [u8]) -> Size {
 pub fn write(edit pool: Pool, head: u32, heap: [u8]) {
   proved require pool.headers.has(head) and pool.bytes_of(head).is_empty()
   proved require chain_length(size_when_stored(heap)) - 1 <= pool.free_blocks()
-  claim holds(pool.bytes_of(head), heap) and pool.only_grew_at(head, old pool)
+  claim holds(pool.bytes_of(head), pool.blocks_of(head), heap) and pool.only_grew_at(head, old pool)
 
-  var end = Cursor.start_of(head)
-  for i in 0..heap.size / page_size {
+  page_count = heap.size / page_size
+  var end = Cursor.start_of(head), in_table = Cursor.start_of(head)
+
+  // The table starts as zeros, and gets each bookmark when its group has been written.
+  while end.position < page_count {
     invariant end.head == head and end.is_at_end(pool) and pool.only_grew_at(head, old pool)
-    invariant holds_first(pool.bytes_of(head), heap, i)
+    invariant end.position <= page_count
+    decreases page_count - end.position
 
-    proof starts_rise(heap, i + 1, heap.size / page_size)
+    pool.append(edit end, zeros[..min(zeros.size, page_count - end.position)])
+  }
+
+  for i in 0..page_count {
+    invariant end.head == head and end.is_at_end(pool) and pool.only_grew_at(head, old pool)
+    invariant in_table.head == head and in_table.is_in(pool) and in_table.position == i / 8 * 8
+    invariant holds_first(pool.bytes_of(head), heap, i)
+    invariant marks_first(pool.bytes_of(head), pool.blocks_of(head), heap, i / 8)
+
+    proof starts_rise(heap, i + 1, page_count)
     spec earlier = pool.bytes_of(head)
     write_page(edit pool, edit end, heap.chunk(i, page_size))
     proof holds_one_more(earlier, pool.bytes_of(head), heap, i)
+    if (i + 1) % pages_per_group == 0 { pool.overwrite(edit in_table, pool.bookmark(end)) }
   }
 }
 
@@ -49,31 +73,35 @@ fn write_page(edit pool: Pool, edit end: Cursor, page: [u8]) {
   spec earlier = (old pool).bytes_of(old end.head)
 
   require page.size == page_size
-  proved require pool.can_append(end, 2 + compressed_size(page))
+  proved require pool.can_append(end, 1 + compressed_size(page))
   claim end.head == old end.head and end.is_at_end(pool) and pool.only_grew_at(end.head, old pool)
   claim is_one_page_more(pool.bytes_of(end.head), earlier, page)
 
-  var scratch = [u8(0); size_field + max_compressed_size]
-  size = compress_into(page, edit scratch[size_field..])
+  // The size's second byte goes over the marker.
+  var scratch = [u8(0); 1 + max_compressed_size]
+  size = compress_into(page, edit scratch[1..])
+  spec compressed = scratch[1..1 + size]
   scratch.store_le16(0, u16(size))
-  pool.append(edit end, scratch[..size_field + size])
-  proof adds_one_page(earlier, scratch[..size_field + size], page)
+  pool.append(edit end, scratch[..1 + size])
+  proof adds_one_page(earlier, scratch[..1 + size], page, compressed)
 }
 
 // Fills `output` with the pages of the heap that's in the chain, from page `first` on.
 pub fn read(pool: Pool, head: u32, first: Size, edit output: [u8], heap: ProofOnly<List<u8>>) {
   spec from = 4096 * first
 
-  proved require pool.headers.has(head) and holds(pool.bytes_of(head), heap)
+  proved require pool.headers.has(head) and pool.header_of(head).page_count == heap.size / 4096
+  proved require holds(pool.bytes_of(head), pool.blocks_of(head), heap)
   proved require output.size % 4096 == 0 and 4096 * first + output.size <= heap.size
   claim output == heap[from..from + output.size]
 
-  var cursor = Cursor.start_of(head)
-  for i in 0..first {
+  group = first / pages_per_group
+  var cursor = start_of_group(pool, head, group, heap)
+  for i in group * pages_per_group..first {
     invariant cursor.head == head and cursor.is_in(pool) and cursor.position == start_of(heap, i)
 
     size = read_size(pool, edit cursor, proof_only(page_of(heap, i)))
-    pool.skip(edit cursor, size)
+    pool.skip(edit cursor, size - 1)
   }
 
   for i in 0..output.size / page_size {
@@ -87,21 +115,48 @@ pub fn read(pool: Pool, head: u32, first: Size, edit output: [u8], heap: ProofOn
   }
 }
 
+// The first group starts where the table ends, and any other where the one before it does.
+fn start_of_group(pool: Pool, head: u32, group: Size, heap: ProofOnly<List<u8>>) -> Cursor {
+  proved require pool.headers.has(head) and pool.header_of(head).page_count == heap.size / 4096
+  proved require holds(pool.bytes_of(head), pool.blocks_of(head), heap)
+  proved require 8 * group <= heap.size / 4096
+  claim result.head == head and result.is_in(pool) and result.position == start_of(heap, 8 * group)
+
+  proof starts_rise(heap, 8 * group, heap.size / 4096)
+  var cursor = Cursor.start_of(head)
+  if group == 0 {
+    pool.skip(edit cursor, pool.header(head).page_count)
+    return cursor
+  }
+
+  var bookmark: Bookmark = [0; bookmark_size]
+  pool.skip(edit cursor, (group - 1) * bookmark_size)
+  pool.read(edit cursor, edit bookmark)
+  Cursor.at_bookmark(head, bookmark)
+}
+
 fn read_page(pool: Pool, edit cursor: Cursor, edit output: [u8], page: ProofOnly<List<u8>>) {
   require output.size == page_size
   proved require cursor.is_in(pool)
     and is_page_at(pool.bytes_of(cursor.head), cursor.position, page)
   claim cursor.head == old cursor.head and cursor.is_in(pool)
-  claim cursor.position == old cursor.position + 2 + compressed_size(page) and output == page
+  claim cursor.position == old cursor.position + 1 + compressed_size(page) and output == page
 
   var scratch = [u8(0); max_compressed_size]
   size = read_size(pool, edit cursor, page)
-  pool.read(edit cursor, edit scratch[..size])
+  scratch[0] = marker_for(size)
+  pool.read(edit cursor, edit scratch[1..size])
 
   // These are the bytes that compressing wrote, so they can't be refused.
   proof has_its_size(page, scratch[..size])
   decompress_into(scratch[..size], edit output) catch _ { never }
   proof round_trip.restoring_undoes_compressing(page, scratch[..size], output)
+}
+
+// The marker of a compressed page of this size.
+fn marker_for(size: Size) -> u8 {
+  if size == 1 { return blank_marker }
+  if size == max_compressed_size { stored_marker } else { packed_marker }
 }
 
 fn read_size(pool: Pool, edit cursor: Cursor, page: ProofOnly<List<u8>>) -> Size {

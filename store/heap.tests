@@ -1,3 +1,4 @@
+import ../tests/numbered { blank_heap, mixed_heap }
 import ../tests/pages { blank_page, mixed_page, noise_page }
 import ./header { Header }
 import ./pool { blocks_for }
@@ -5,7 +6,7 @@ import ./pool { blocks_for }
 fn check_every_run_of_pages(heap: [u8]) {
   count = blocks_for(stored_size(heap))
   var pool = Pool(260 * count)
-  head = pool.start_chain(Header { number: 0, page_count: 0, size: 0 })
+  head = pool.start_chain(Header { number: 0, page_count: u32(heap.size / page_size), size: 0 })
   write(edit pool, head, heap)
   expect pool.free_count() == 0
 
@@ -25,6 +26,16 @@ test "a heap takes just the blocks that its size calls for, and is read from any
 }
 
 test "a page's size can cross from one block to the next" {
-  // The blank pages take 255 bytes.
-  check_every_run_of_pages(List.filled(85 * page_size, u8(0)) + noise_page(1) + mixed_page(1))
+  // The table takes 87 bytes, and the blank pages take 168.
+  check_every_run_of_pages(blank_heap(84) + noise_page(1) + mixed_page(1) + noise_page(2))
+}
+
+test "a page is found on either side of a group's edge" {
+  page_count = each(7, 8, 9, 15, 16, 17)
+  check_every_run_of_pages(mixed_heap(page_count))
+}
+
+test "the table and a group can each end at a block's edge" {
+  page_count = each(255, 256, 257, 264)
+  check_every_run_of_pages(blank_heap(page_count - 1) + noise_page(1))
 }

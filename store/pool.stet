@@ -33,6 +33,8 @@ pub spec fn chain_length(size: Int) -> Int { 1 + (size + 255) / 256 }
 
 pub spec fn Pool.bytes_of(self, head: u32) -> [u8] { @contents.get(head) else [] }
 
+pub spec fn Pool.blocks_of(self, head: u32) -> [u32] { @chains.blocks_of(head) }
+
 pub spec fn Pool.header_of(self, head: u32) -> Header {
   @headers.get(head) else Header { number: 0, page_count: 0, size: 0 }
 }
@@ -46,6 +48,13 @@ pub spec fn Pool.is_relinked(self, earlier: Pool) -> Bool {
         and @header_of(head).page_count == earlier.header_of(head).page_count
         and @header_of(head).size == earlier.header_of(head).size
     }
+}
+
+// Whether every chain but one has the blocks that it had, so that its bookmarks are still good.
+pub spec fn Pool.keeps_blocks_except(self, head: u32, earlier: Pool) -> Bool {
+  every other: u32 {
+    other == head or @blocks_of(other) == earlier.blocks_of(other)
+  }
 }
 
 pub spec fn Pool.block_count(self) -> Int { @blocks.size }
@@ -66,6 +75,40 @@ pub spec fn Cursor.is_in(self, pool: Pool) -> Bool {
 
 pub spec fn Cursor.is_at_end(self, pool: Pool) -> Bool {
   @is_in(pool) and @position == pool.bytes_of(@head).size
+}
+
+// A bookmark is a cursor's position and block, as bytes that a chain can keep. It stays good for as
+// long as its chain does, since blocks never move.
+pub const bookmark_size = 8
+
+pub type Bookmark = [u8; bookmark_size]
+
+// Whether the bytes are a bookmark for this position, in the chain that has these blocks.
+pub spec fn is_bookmark(bytes: [u8], blocks: [u32], position: Int) -> Bool {
+  bytes.size == 8
+    and number_at(bytes, 0) == position
+    and blocks.get(chain_length(position) - 1) is some(block)
+    and number_at(bytes, 4) == block
+}
+
+spec fn number_at(bytes: [u8], at: Int) -> Int {
+  require 0 <= at and at + 4 <= bytes.size
+
+  bytes[at] + 256 * (bytes[at + 1] + 256 * (bytes[at + 2] + 256 * bytes[at + 3]))
+}
+
+pub fn Pool.bookmark(self, cursor: Cursor) -> Bookmark {
+  proved require cursor.is_in(self) and cursor.position < 1 << 32
+  claim is_bookmark(result, @blocks_of(cursor.head), cursor.position)
+
+  var bookmark: Bookmark = [0; bookmark_size]
+  bookmark.store_le32(0, u32(cursor.position))
+  bookmark.store_le32(4, cursor.block)
+  bookmark
+}
+
+pub fn Cursor.at_bookmark(head: u32, bookmark: Bookmark) -> Cursor {
+  Cursor { head, block: bookmark.load_le32(4), position: bookmark.load_le32(0) }
 }
 
 // How many blocks a chain of this many bytes takes, with its header.
@@ -127,6 +170,7 @@ pub fn Pool.start_chain(edit self, header: Header) -> u32 {
   claim not (old @headers).has(result) and result != no_block
   claim identical(@headers, (old @headers).with_entry(result, header))
   claim identical(@contents, (old @contents).with_entry(result, []))
+  claim @keeps_blocks_except(result, old self)
   claim @free_blocks() == old @free_blocks() - 1 and @block_count() == (old self).block_count()
 
   head = @chains.start()
@@ -145,6 +189,9 @@ pub spec fn Pool.can_append(self, end: Cursor, count: Int) -> Bool {
 // Whether this is the earlier pool, but for one chain's bytes and the free blocks that those took.
 pub spec fn Pool.only_grew_at(self, head: u32, earlier: Pool) -> Bool {
   (every other: u32 { other == head or @bytes_of(other) == earlier.bytes_of(other) })
+    and @keeps_blocks_except(head, earlier)
+    and earlier.blocks_of(head).size <= @blocks_of(head).size
+    and (every i, block in earlier.blocks_of(head) { @blocks_of(head)[i] == block })
     and identical(@headers, earlier.headers)
     and @block_count() == earlier.block_count()
     and @free_blocks() + chain_length(@bytes_of(head).size)
@@ -184,6 +231,24 @@ fn Pool.append_in_block(edit self, edit end: Cursor, bytes: [u8]) {
   @blocks[end.block][offset..offset + bytes.size].copy_from(bytes)
   end.position += bytes.size
   @contents = proof_only(@contents.with_entry(end.head, (old self).bytes_of(end.head) + bytes))
+}
+
+// Replaces the bytes at the cursor, which have to be in one block, and moves it past them.
+pub fn Pool.overwrite(edit self, edit cursor: Cursor, bytes: [u8]) {
+  spec start = old cursor.position
+  spec earlier = (old self).bytes_of(old cursor.head)
+
+  require 0 < bytes.size <= block_size - cursor.position % block_size
+  proved require cursor.is_in(self) and cursor.position + bytes.size <= @bytes_of(cursor.head).size
+  claim cursor.is_in(self) and cursor.head == old cursor.head
+  claim cursor.position == start + bytes.size and @only_grew_at(cursor.head, old self)
+  claim @bytes_of(cursor.head) == earlier[..start] + bytes + earlier[start + bytes.size..]
+
+  offset = cursor.position % block_size
+  @skip(edit cursor, bytes.size)
+  @blocks[cursor.block][offset..offset + bytes.size].copy_from(bytes)
+  spec changed = earlier[..start] + bytes + earlier[start + bytes.size..]
+  @contents = proof_only(@contents.with_entry(cursor.head, changed))
 }
 
 // Fills `output` with the bytes at the cursor, and moves it past them.
@@ -229,6 +294,7 @@ pub fn Pool.release(edit self, head: u32, size: Size) {
   proved require @headers.has(head) and size == @bytes_of(head).size
   claim identical(@headers, (old @headers).without(head))
   claim identical(@contents, (old @contents).without(head))
+  claim @keeps_blocks_except(head, old self)
   claim @free_blocks() == old @free_blocks() + chain_length(size)
   claim @block_count() == (old self).block_count()
 

@@ -49,6 +49,33 @@ test "bytes that are added in two parts can be read from anywhere" {
   expect pool.bytes_at(head, from, 768 - from) == bytes[from..]
 }
 
+test "a bookmark leads back to its place, even after the chain has grown" {
+  bytes = bytes_of(1, 768)
+  cut = each(0, 1, 255, 256, 257, 768)
+  var pool = Pool(4 * 260)
+  head = pool.start_chain(any_header)
+  var end = Cursor.start_of(head)
+  pool.append(edit end, bytes[..cut])
+  bookmark = pool.bookmark(end)
+  pool.append(edit end, bytes[cut..])
+
+  var cursor = Cursor.at_bookmark(head, bookmark), rest = List.filled(768 - cut, u8(0))
+  pool.read(edit cursor, edit rest)
+  expect rest == bytes[cut..]
+}
+
+test "overwriting changes just the bytes at the cursor" {
+  bytes = bytes_of(1, 512)
+  from = each(0, 248, 256, 504)
+  var pool = Pool(3 * 260)
+  head = pool.add(bytes)
+  var cursor = Cursor.start_of(head)
+  pool.skip(edit cursor, from)
+  pool.overwrite(edit cursor, bytes_of(2, 8))
+  expect pool.bytes_at(head, 0, 512) == bytes[..from] + bytes_of(2, 8) + bytes[from + 8..]
+  expect cursor.position == from + 8 and pool.header(head) == any_header
+}
+
 test "scattered free blocks all go to one chain, and the others keep their bytes" {
   var pool = Pool(12 * 260), heads = List<u32>()
   for seed in 0..6 { heads.push(pool.add(bytes_of(seed, 200))) }

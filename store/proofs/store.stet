@@ -7,7 +7,7 @@ spec fn keeps(pool: Pool, head: u32, number: u32, heap: [u8]) -> Bool {
     and header.number == number
     and 4096 * header.page_count == heap.size > 0
     and header.size == size_when_stored(heap)
-    and holds(pool.bytes_of(head), heap)
+    and holds(pool.bytes_of(head), pool.blocks_of(head), heap)
 }
 
 // Whether the queue and the index have just the applications that are held.
@@ -59,6 +59,7 @@ spec fn others_stay(pool: Pool, earlier: Pool, head: u32) -> Bool {
         and pool.header_of(other).page_count == earlier.header_of(other).page_count
         and pool.header_of(other).size == earlier.header_of(other).size
         and pool.bytes_of(other) == earlier.bytes_of(other)
+        and pool.blocks_of(other) == earlier.blocks_of(other)
     }
   }
 }
