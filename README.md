@@ -24,7 +24,7 @@ fn main() {
 | `compress_into(page, edit output)` | Writes to the start of your buffer, which needs `max_compressed_size` bytes, and returns the size. |
 | `decompress_into(compressed, edit page)` | Overwrites your page, or fails as `decompress` does. |
 
-The last two use no heap, and about 5 KiB of stack at most. A page that isn't `page_size` bytes, or an output buffer that's too small, is the caller's mistake and panics. Keep each compressed page's size, since restoring takes exactly those bytes. There's no checksum, so damage that leaves the size right gives a wrong page.
+The last two use no heap, and about 5 KiB of stack at most. The store's calls take more. A page that isn't `page_size` bytes, or an output buffer that's too small, is the caller's mistake and panics. Keep each compressed page's size, since restoring takes exactly those bytes. There's no checksum, so damage that leaves the size right gives a wrong page.
 
 A zero word takes 2 bits, an exact match 6, a partial match 16 and a new word 34. A page of zeros takes one byte, and one that won't shrink, such as text or a picture, takes 4,097. codec/format.stet describes the format.
 
@@ -90,7 +90,9 @@ A call that's refused fails with a `pagepress.Refused`, and changes nothing in t
     room of an empty store = 256 × floor(size / 260)
     cost of a heap         = 256 + 256 × ceil((sum of its pages' compressed sizes + 2 × pages) / 256)
 
-That makes the room about 98.5% of the size. A heap fits whenever its cost does, however scattered the free blocks are, and nothing else limits how many applications there can be. Beyond its size, a store keeps only its own few fields, and suspending, making room, resuming, reading and discarding use no heap.
+That makes the room about 98.5% of the size. A heap fits whenever its cost does, however scattered the free blocks are, and nothing else limits how many applications there can be.
+
+**Memory.** Beyond its size, a store keeps only its own few fields. Suspending, making room, resuming, reading and discarding use no heap, and at most 16 KiB of stack each, whatever the heap or the store.
 
 ## The demo
 demo/ fills a store with made-up applications, switches among them 1,000 times, and then resumes them all.
@@ -176,7 +178,7 @@ So a page takes 1 or 2 µs in a heap of up to 256 MiB, or up to about 15 µs if 
   - It writes the same bytes as the package's first version did, on the 256 MiB of bench/day.stet (test/day.sh).
   - It agrees with the plain version on 54,000 inputs, most of them damaged or never written by this package, and writes nothing around its buffers (test/odd_input.sh). So do the plain build and the release of a program that adds the package (slow/importer.sh).
 - The sample heaps take about half the space, and 512 MiB of them go there and back in under ten seconds, in both those builds and in a development build (test/large.sh). The other speeds above were measured by hand.
-- In those three builds, the compiler counts at most 5 KiB of stack for `compress_into` and `decompress_into` (test/stack.sh). That leaves out the C library's `memmove` and the like, for which a release allows about 1 KiB more.
+- In those three builds, the compiler counts at most 5 KiB of stack for `compress_into` and `decompress_into`, and at most 16 KiB for a caller that suspends, makes room, resumes, reads or discards (test/stack.sh). That leaves out the C library's `memmove` and the like, for which a release allows about 1 KiB more.
 - The store's speed, with AVX-512 and without it. The 20,000 switches in 256 MiB take under ten seconds. So do 5,000 in 1 GiB, and 20,000 rounds of suspending, resuming, reading and discarding among two million applications, and as many of making room among them (test/store.sh). That script also fills a store of 1 GiB with a single heap, and gets it back. It then makes room for that heap by discarding two million applications, again in under ten seconds.
 - Reading every page of a 256 MiB heap takes under ten seconds, with AVX-512 and without it. That's timed for blank pages, pointers, noise and a mixture, read forward, backward and shuffled, in a store of 1 GiB whose free blocks were shuffled (test/reads.sh).
 - The store's example prints what's shown (test/readme.sh).
