@@ -4,13 +4,15 @@
 None.
 
 ## Rules that must always hold
+The limits on time, memory, stack and allocation are for native builds.
+
 1. Every page comes back byte for byte.
 2. A page needs no other page: what was compressed or restored before it makes no difference.
 3. No page grows by more than one byte, and one that won't shrink is stored as it is.
 4. Input that's cut short, too long or of an unknown kind is refused, and leaves my page as it was. No input crashes the program.
 5. Compressing and restoring a page use only fixed scratch memory, about 5 KiB of stack, and write nothing outside the page or the compressed bytes.
 6. Heaps of zeros, small integers and nearby pointers take about half the space, and a few hundred megabytes take no more than seconds, even in a development build.
-7. Every processor and every kind of build gives the same bytes.
+7. Every processor and every kind of build gives the same bytes and answers.
 8. A program that says `must not panic` can use the package, including the store.
 9. A suspended application, or any page that I read of it, comes back byte for byte as it was last suspended, whatever has been suspended, replaced, resumed or discarded around it. Only making room discards one that I didn't name.
 10. No room is ever lost. A store's free room is always its empty room less the costs of what it holds, and a heap is accepted exactly when its cost fits, however scattered the free room is. When making room, it only has to fit in the empty store.

@@ -111,6 +111,8 @@ demo/ fills a store with made-up applications, switches among them 1,000 times, 
     After 1,000 switches, all 75 came back byte for byte.
 
 ## Speed
+**Built with `--js`, the package is about 100 times slower.** Under Node, compressing and restoring 512 MiB of the demo's heaps takes 23 to 36 s, and the 20,000 switches below take two or three minutes. That build gives the same bytes and answers, but every figure here for time, memory, stack and allocation is for native builds.
+
 `stet build bench/large.stet -o tmp/large && tmp/large` compresses and restores 512 MiB of each kind of page, in batches that fit in the cache. On one core of a Xeon with AVX-512:
 
 | Pages | Size after | Compress | Restore |
