@@ -62,7 +62,7 @@ refused: no application is suspended under that number
 
 | Call | What it does |
 |-|-|
-| `Store.new(size)` | Makes an empty store of 0 to 1 GiB, and takes all the memory that it will need. |
+| `Store.new(size)` | Makes an empty store of 0 to 1 GiB, and takes all the memory that it will need. If there isn't enough, the program ends. |
 | `Store.cost_of(heap)` | Returns the bytes of room that a heap would take. |
 | `store.free_room()` | Returns the bytes of room that are free. |
 | `store.suspend(number, heap)` | Keeps the heap as the newest. If the number is already there, this replaces its heap, whose room counts as free. |
@@ -92,7 +92,11 @@ A call that's refused fails with a `pagepress.Refused`, and changes nothing in t
 
 That makes the room about 98.5% of the size. A heap fits whenever its cost does, however scattered the free blocks are, and nothing else limits how many applications there can be.
 
-**Memory.** Beyond its size, a store keeps only its own few fields. Suspending, making room, resuming, reading and discarding use no heap, and at most 16 KiB of stack each, whatever the heap or the store.
+**Memory.**
+- A store keeps at most its size plus 1 KiB, and takes it all when it's made.
+- The system's rounding can add up to 4 MiB to that. A store is two allocations, and with huge pages on, each can be rounded up by nearly 2 MiB. On Linux, a store of 256 MiB grew its process by 1.9 MiB more than its size, and the most among 1,500 sizes was 2.6 MiB.
+- **Asking for a store that there's no memory for ends the program.** That isn't a refusal, and you can't catch it.
+- Suspending, making room, resuming, reading and discarding use no heap, and at most 16 KiB of stack each, whatever the heap or the store.
 
 ## The demo
 demo/ fills a store with made-up applications, switches among them 1,000 times, and then resumes them all.
@@ -172,7 +176,7 @@ So a page takes 1 or 2 µs in a heap of up to 256 MiB, or up to about 15 µs if 
 - They're about the source, and stop short of the compiler and the processor. They say nothing of speed or of stack.
 - `compress`, `decompress`, `Store.new` and `numbers` allocate, so they can run out of memory.
 - "Never allocate" is checked in this package's own native build, and not in yours or in JavaScript.
-- The memory that a store really takes was only measured by hand. A native build takes it all when the store is made, and a little more than its size: about 28 KiB more for 1 GiB. In JavaScript, a store takes about 1.7 times its size.
+- The memory that a store really takes was only measured by hand. So was the system's rounding. In JavaScript, a store takes about 1.7 times its size.
 
 ## What's only tested
 - That the format is the one that codec/format.stet describes. The code is compared with a plain version that was written from that description (tests/plain.stet), and with a page that was packed by hand.

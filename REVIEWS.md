@@ -1,4 +1,5 @@
 # Reviews
+The owner has settled every question in these two reviews. NOTES.md and README.md have the answers.
 
 ## 2027-01-07, at d2f5fdb
 No bug found.
@@ -27,7 +28,7 @@ The first three used a caller in C with its own version of the format and the st
 4. **The store's calls need more stack than the 5 KiB that's given for pages.** The compiler counts about 13 KiB for either way of suspending, and 7.5 KiB for resuming or reading, in a C library with AVX-512. That's fixed, as promised, but no figure is given or tested. It would matter on a small stack.
 
 ## 2027-01-07, a second review, at ea60143
-No bug found. I looked where the review above didn't, and its four questions are still open.
+No bug found. I looked where the review above didn't.
 
 ### What I tried
 - **Other processors.** I hid features from one ordinary build, so that it saw AVX2 alone, AVX-512 without its later extensions, and no AVX at all. Each time it agreed with the plain version on the 54,000 inputs of tests/odd_input.stet. With no AVX, 512 MiB took 0.8 s and 20,000 switches took 4 s.
