@@ -212,6 +212,7 @@ pub fn Pool.append(edit self, edit end: Cursor, bytes: [u8]) {
 
   var done = 0
   while done < bytes.size {
+    // The chain has gained the bytes so far, and nothing else has changed.
     invariant @only_grew_at(end.head, old self)
     invariant @bytes_of(end.head) == (old self).bytes_of(end.head) + bytes[..done]
 

@@ -66,8 +66,6 @@ proof fn adds_one_page(earlier: [u8], added: [u8], page: [u8], compressed: [u8])
   require page.size == 4096, is_compressed(page, compressed), added.size == 1 + compressed.size
   require added[0] + 256 * added[1] == compressed.size, added[2..] == compressed[1..]
   claim is_one_page_more(earlier + added, earlier, page)
-
-  has_its_size(page, compressed)
 }
 
 proof fn holds_one_more(earlier: [u8], bytes: [u8], heap: [u8], count: Int) {

@@ -47,6 +47,7 @@ proof fn one_has_the_number(held: [Suspended], number: u32, at: Int) {
   claim all_but(held, number) == held.without(at)
   claim total_cost(held.without(at)) == total_cost(held) - heap_cost(held[at].heap)
 
+  // The filter drops the one at `at`, and keeps those on either side.
   prove held == held[..at] + [held[at]] + held[at + 1..]
   prove all_but(held[at + 1..], number) == held[at + 1..]
 }
