@@ -37,13 +37,14 @@ pub fn stored_size(heap: [u8]) -> Size {
   total
 }
 
-// Compresses the heap into a chain that has no bytes yet.
-pub fn write(edit pool: Pool, head: u32, heap: [u8]) {
+// Compresses the heap into a chain that has no bytes yet. `page_count` is the one in its header,
+// which is how reading finds the table's end.
+pub fn write(edit pool: Pool, head: u32, page_count: Size, heap: [u8]) {
+  require heap.size % page_size == 0, heap.size / page_size == page_count
   proved require pool.headers.has(head) and pool.bytes_of(head).is_empty()
   proved require chain_length(size_when_stored(heap)) - 1 <= pool.free_blocks()
   claim holds(pool.bytes_of(head), pool.blocks_of(head), heap) and pool.only_grew_at(head, old pool)
 
-  page_count = heap.size / page_size
   var end = Cursor.start_of(head), in_table = Cursor.start_of(head)
 
   // The table starts as zeros, and gets each bookmark when its group has been written.

@@ -4,13 +4,14 @@ import ./header { Header }
 import ./pool { blocks_for }
 
 fn check_every_run_of_pages(heap: [u8]) {
-  count = blocks_for(stored_size(heap))
-  var pool = Pool(260 * count)
-  head = pool.start_chain(Header { number: 0, page_count: u32(heap.size / page_size), size: 0 })
-  write(edit pool, head, heap)
-  expect pool.free_count() == 0
+  // There's room for any pages, since the thorough tests damage the heap for just one of its calls.
+  page_count = heap.size / page_size
+  var pool = Pool(260 * blocks_for(4099 * page_count))
+  head = pool.start_chain(Header { number: 0, page_count: u32(page_count), size: 0 })
+  write(edit pool, head, page_count, heap)
+  expect pool.capacity() - pool.free_count() == blocks_for(stored_size(heap))
 
-  for first in 0..heap.size / page_size {
+  for first in 0..page_count {
     var output = List.filled(heap.size - first * page_size, u8(0xa5))
     read(pool, head, first, edit output, proof_only(heap))
     expect output == heap[first * page_size..]

@@ -248,7 +248,7 @@ fn Store.add(edit self, number: u32, heap: [u8], size: Size) {
   proof finds_what_is_held(self, number)
   page_count = u32(heap.size / page_size)
   head = @pool.start_chain(Header { number, page_count, size: u32(size) })
-  stored_heap.write(edit @pool, head, heap)
+  stored_heap.write(edit @pool, head, page_count, heap)
   proof index.stays_valid(@index, old @pool, @pool)
   @index.add(edit @pool, head)
   proof queue.stays_valid(@queue, old @pool, @pool)
