@@ -141,7 +141,7 @@ With AVX-512 the code works on 16 words at a time, and codec/links.stet explains
 2. steps over at most seven pages, which takes up to 17 links each.
 3. restores the page.
 
-So a page takes 1 or 2 µs in a heap of up to 256 MiB, or up to about 15 µs if the store is scattered and there's no AVX-512. Only the first step grows with the heap, by about 8 µs for a million pages. Reading every page of 1 GiB takes about 1 s, and of 5 GiB about 8 s.
+Only the first step grows with the heap. It takes at most about 1 µs in a heap of 256 MiB, and 8 µs for each million pages in a larger one, if the store isn't scattered. Reading every page of 1 GiB takes about 1 s, and of a blank 5 GiB about 8 s.
 
 **To time your own program, use `stet release`.** Stet only lets an added package choose its code for AVX-512 in a release, which proves that both ways give the same answers. Your plain `stet build` goes a word at a time on any processor.
 
