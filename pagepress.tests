@@ -10,6 +10,8 @@ fn page_of_each_kind() -> List<List<u8>> {
 // A page of new words and then zeros. Its packed size, with the marker, is 257 and 4 for each word.
 fn new_words(count: Size) -> List<u32> { List.filled_by(count, i => u32((i + 1) * 1024)) }
 
+fn page_ending_in_one() -> List<u8> { page_of(List.filled(1023, u32(0)) + [1]) }
+
 test "every page comes back" (seed: Int) {
   page = mixed_page(seed)
   expect decompress(compress(page)) == page
@@ -19,6 +21,20 @@ test "a page with one word that isn't zero comes back" {
   var page = blank_page()
   page.store_le32(4 * each(0, 1, 63, 64, 1023), each(u32(1), 1023, 1024, 1 << 31, u32.max_value()))
   expect decompress(compress(page)) == page
+}
+
+test "a page whose only word is its last takes 260 bytes" {
+  var expected = List.filled(260, u8(0))
+  for (at, byte) in [(0, 2), (128, 0x80), (256, 0x80), (258, 1)] { expected[at] = u8(byte) }
+  expect compress(page_ending_in_one()) == expected
+}
+
+test "an entry that was never filled is zero, and padding is ignored" {
+  var compressed = compress(page_ending_in_one())
+  compressed[257] = 0xf5
+  compressed[259] = 0xfc
+  expect decompress(compressed) == page_ending_in_one()
+  expect decompress(compressed[..259]) fails :truncated
 }
 
 test "a page's bytes don't depend on the pages before it" (first: Int, second: Int) {

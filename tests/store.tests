@@ -2,7 +2,7 @@
 
 import pagepress { Refused, Store, compress }
 import ./numbered { blank_heap, heap_of, mixed_heap, noise_page, pointer_heap, pointer_page }
-import ./pages { blank_page }
+import ./pages { blank_page, page_of }
 
 // Noise pages `first` to `last`, none of which shrinks.
 fn noise(first: Size, last: Size) -> List<u8> {
@@ -299,6 +299,54 @@ test "making room can use a store's last block, and no more" {
 
   var roomless = Store(0)
   expect roomless.suspend_making_room(1, blank_page()) fails :no_room(512)
+}
+
+test "a store of two blocks holds 85 blank pages, and refuses one more" {
+  var store = Store(520)
+  expect store.free_room() == 512
+  store.suspend(1, blank_heap(85))
+  expect store.free_room() == 0
+
+  expect store.suspend(1, blank_heap(86)) fails :no_room(256)
+  expect store.suspend_making_room(2, blank_heap(86)) fails :no_room(256)
+  expect store.page_count(1) == 85
+  expect_page(store, 1, 84, blank_page())
+}
+
+test "the largest packed page is told from a stored one" {
+  words = List.filled_by(959, i => u32(1024 * (i + 1)))
+  packed = page_of(words + List.filled(4, words[958]))
+  stored = page_of(words + List.filled(5, words[958]))
+  expect compress(packed).size == 4095 and compress(stored).size == 4097
+
+  var store = small_store()
+  heap = heap_of(9, k => [packed, stored, blank_page()][k % 3])
+  expect Store.cost_of(heap) == 25_088
+  store.suspend(1, heap)
+  for k in 0..9 { expect_page(store, 1, k, heap.chunk(k, 4096)) }
+  expect_back(edit store, 1, heap)
+  expect store.free_room() == 64_512
+}
+
+test "making room gives a heap the blocks of many small applications" {
+  var store = small_store()
+  for number in numbers_from(0, 125) { store.suspend(number, blank_page()) }
+  expect store.free_room() == 0
+
+  expect store.suspend_making_room(200, pointer_heap(17)) == 69
+  expect store.numbers() == numbers_from(69, 125) + [200] and store.free_room() == 0
+  for k in 0..17 { expect_page(store, 200, k, pointer_page(k)) }
+}
+
+test "a copy of a store is independent of it" {
+  var original = small_store()
+  original.suspend(1, pointer_page(0))
+  var copied = copy original
+  copied.discard(1)
+  copied.suspend(2, blank_page())
+  expect copied.numbers() == [2] and copied.free_room() == 64_000
+  expect original.numbers() == [1] and original.free_room() == 61_952
+  expect_page(original, 1, 0, pointer_page(0))
 }
 
 test "a refusal says what's wrong" {
