@@ -189,23 +189,17 @@ pub inline fn Tags.write(self, edit packed: [u8]) {
 // Where the last two sections of a packed page start, and its whole size, leaving out the marker.
 pub data Layout { positions_start: Size, low_bits_start: Size, size: Size }
 
-// A claim that called `Tags.layout` in place of this would assume that it returns. A user's
-// `must not panic` can't rely on such a claim, nor on any other that's proved along with it.
-pub spec fn Layout.is_for(self, tags: Tags) -> Bool {
-  new_count = rank(model.new_plane(tags.matches, tags.differs), words_per_page)
-  partial_count = rank(model.partial_plane(tags.matches, tags.differs), words_per_page)
-  @positions_start == tags_size + 4 * new_count
-    and @low_bits_start == @positions_start + (rank(tags.matches, words_per_page) + 1) / 2
-    and @size == @low_bits_start + (low_bit_count * partial_count + 7) / 8
+pub spec fn Tags.spec_layout(self) -> Layout {
+  new_count = rank(model.new_plane(@matches, @differs), words_per_page)
+  partial_count = rank(model.partial_plane(@matches, @differs), words_per_page)
+  positions_start = tags_size + 4 * new_count
+  low_bits_start = positions_start + (rank(@matches, words_per_page) + 1) / 2
+  size = low_bits_start + (low_bit_count * partial_count + 7) / 8
+  Layout { positions_start, low_bits_start, size }
 }
 
 pub inline fn Tags.layout(self) -> Layout {
-  spec new_count = rank(model.new_plane(@matches, @differs), words_per_page)
-  spec partial_count = rank(model.partial_plane(@matches, @differs), words_per_page)
-
-  claim result.positions_start == tags_size + 4 * new_count
-  claim result.low_bits_start == result.positions_start + (rank(@matches, words_per_page) + 1) / 2
-  claim result.size == result.low_bits_start + (low_bit_count * partial_count + 7) / 8
+  claim result == @spec_layout()
 
   positions_start = tags_size + 4 * count_ones(@new_words())
   low_bits_start = positions_start + (count_ones(@matches) + 1) / 2

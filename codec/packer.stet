@@ -44,7 +44,7 @@ inline fn write_sections(
 ) {
   require page.size == page_size
   proved require model.has_tags(page, tags.matches, tags.differs), has_kept(page, kept, 1024)
-  proved require layout.is_for(tags), packed.size == layout.size
+  proved require layout == tags.spec_layout(), packed.size == layout.size
   claim model.is_packing(page, packed)
 
   // The new words spill into the tags' place, so they go first.

@@ -15,7 +15,7 @@ import ../codec/round_trip
 import ../pagepress { compress_into, decompress_into, max_compressed_size, page_size }
 import ./header { block_size }
 import ./model { compressed_size, compressed_total, page_of }
-import ./pool { Bookmark, Cursor, Pool, bookmark_size, chain_length, is_bookmark }
+import ./pool { Bookmark, Cursor, Pool, bookmark_size, spec_blocks_for, is_bookmark }
 
 const size_field = 2
 const pages_per_group = bookmark_size
@@ -42,7 +42,7 @@ pub fn stored_size(heap: [u8]) -> Size {
 pub fn write(edit pool: Pool, head: u32, page_count: Size, heap: [u8]) {
   require heap.size % page_size == 0, heap.size / page_size == page_count
   proved require pool.headers.has(head) and pool.bytes_of(head).is_empty()
-  proved require chain_length(size_when_stored(heap)) - 1 <= pool.free_blocks()
+  proved require spec_blocks_for(size_when_stored(heap)) - 1 <= pool.spec_free_count()
   claim holds(pool.bytes_of(head), pool.blocks_of(head), heap) and pool.only_grew_at(head, old pool)
 
   var end = Cursor.start_of(head), in_table = Cursor.start_of(head)
@@ -91,7 +91,7 @@ fn write_page(edit pool: Pool, edit end: Cursor, page: [u8]) {
 pub fn read(pool: Pool, head: u32, first: Size, edit output: [u8], heap: ProofOnly<List<u8>>) {
   spec from = 4096 * first
 
-  proved require pool.headers.has(head) and pool.header_of(head).page_count == heap.size / 4096
+  proved require pool.headers.has(head) and pool.spec_header(head).page_count == heap.size / 4096
   proved require holds(pool.bytes_of(head), pool.blocks_of(head), heap)
   proved require output.size % 4096 == 0 and 4096 * first + output.size <= heap.size
   claim output == heap[from..from + output.size]
@@ -118,7 +118,7 @@ pub fn read(pool: Pool, head: u32, first: Size, edit output: [u8], heap: ProofOn
 
 // The first group starts where the table ends, and any other where the one before it does.
 fn start_of_group(pool: Pool, head: u32, group: Size, heap: ProofOnly<List<u8>>) -> Cursor {
-  proved require pool.headers.has(head) and pool.header_of(head).page_count == heap.size / 4096
+  proved require pool.headers.has(head) and pool.spec_header(head).page_count == heap.size / 4096
   proved require holds(pool.bytes_of(head), pool.blocks_of(head), heap)
   proved require 8 * group <= heap.size / 4096
   claim result.head == head and result.is_in(pool) and result.position == start_of(heap, 8 * group)

@@ -40,9 +40,9 @@ pub fn Index.find(self, pool: Pool, number: u32) -> u32? {
 // Adds an application whose number isn't there yet.
 pub fn Index.add(edit self, edit pool: Pool, head: u32) {
   proved require @is_valid(pool) and pool.headers.has(head)
-  proved require not @heads.has(pool.header_of(head).number)
+  proved require not @heads.has(pool.spec_header(head).number)
   claim @is_valid(pool) and only_children_differ(pool, old pool)
-  claim identical(@heads, (old @heads).with_entry((old pool).header_of(head).number, head))
+  claim identical(@heads, (old @heads).with_entry((old pool).spec_header(head).number, head))
 
   header = pool.header(head)
   place = @search(pool, header.number)
@@ -70,13 +70,13 @@ pub fn Index.remove(edit self, edit pool: Pool, number: u32) {
 
   place = @search(pool, number)
   leaf = @leaf_below(pool, place)
-  proof stays_under(place.position, leaf.position, end_of_way(pool.header_of(leaf.head).number))
+  proof stays_under(place.position, leaf.position, end_of_way(pool.spec_header(leaf.head).number))
   @remove_leaf(edit pool, leaf)
   if leaf.head != place.head { @replace(edit pool, place, leaf.head) }
 }
 
 fn Index.remove_leaf(edit self, edit pool: Pool, leaf: Place) {
-  spec number = (old pool).header_of(leaf.head).number
+  spec number = (old pool).spec_header(leaf.head).number
 
   proved require @is_valid(pool) and @has_place(leaf) and is_leaf(pool, leaf.head)
   claim @is_valid(pool) and only_children_differ(pool, old pool)
@@ -96,12 +96,12 @@ fn Index.remove_leaf(edit self, edit pool: Pool, leaf: Place) {
 
 // Gives an application's place, and its children, to one that isn't in the tree.
 fn Index.replace(edit self, edit pool: Pool, place: Place, head: u32) {
-  spec leaving = (old pool).header_of(place.head).number
-  spec arriving = (old pool).header_of(head).number
+  spec leaving = (old pool).spec_header(place.head).number
+  spec arriving = (old pool).spec_header(head).number
 
   proved require @is_valid(pool) and @has_place(place) and place.head != no_block
-  proved require pool.headers.has(head) and not @heads.has(pool.header_of(head).number)
-  proved require is_under(place.position, end_of_way(pool.header_of(head).number))
+  proved require pool.headers.has(head) and not @heads.has(pool.spec_header(head).number)
+  proved require is_under(place.position, end_of_way(pool.spec_header(head).number))
   claim @is_valid(pool) and only_children_differ(pool, old pool)
   claim identical(@heads, (old @heads).without(leaving).with_entry(arriving, head))
 

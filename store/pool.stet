@@ -24,18 +24,18 @@ pub type Pool {
   claim every head, bytes in @contents { holds(@blocks, @chains.blocks_of(head), bytes) }
 
 spec fn holds(blocks: [Block], chain: [u32], bytes: [u8]) -> Bool {
-  chain.size == chain_length(bytes.size) and every at in 0..bytes.size {
+  chain.size == spec_blocks_for(bytes.size) and every at in 0..bytes.size {
     chain[1 + at / 256] < blocks.size and blocks[chain[1 + at / 256]][at % 256] == bytes[at]
   }
 }
 
-pub spec fn chain_length(size: Int) -> Int { 1 + (size + 255) / 256 }
+pub spec fn spec_blocks_for(size: Int) -> Int { 1 + (size + 255) / 256 }
 
 pub spec fn Pool.bytes_of(self, head: u32) -> [u8] { @contents.get(head) else [] }
 
 pub spec fn Pool.blocks_of(self, head: u32) -> [u32] { @chains.blocks_of(head) }
 
-pub spec fn Pool.header_of(self, head: u32) -> Header {
+pub spec fn Pool.spec_header(self, head: u32) -> Header {
   @headers.get(head) else Header { number: 0, page_count: 0, size: 0 }
 }
 
@@ -44,9 +44,9 @@ pub spec fn Pool.is_relinked(self, earlier: Pool) -> Bool {
   identical(@contents, earlier.contents)
     and identical(@chains, earlier.chains)
     and every head: u32 {
-      @header_of(head).number == earlier.header_of(head).number
-        and @header_of(head).page_count == earlier.header_of(head).page_count
-        and @header_of(head).size == earlier.header_of(head).size
+      @spec_header(head).number == earlier.spec_header(head).number
+        and @spec_header(head).page_count == earlier.spec_header(head).page_count
+        and @spec_header(head).size == earlier.spec_header(head).size
     }
 }
 
@@ -57,11 +57,9 @@ pub spec fn Pool.keeps_blocks_except(self, head: u32, earlier: Pool) -> Bool {
   }
 }
 
-pub spec fn Pool.block_count(self) -> Int { @blocks.size }
+pub spec fn Pool.spec_capacity(self) -> Int { @blocks.size }
 
-// Claims use this and not `free_count`, since a user's `must not panic` can't rely on one that
-// assumes that some code returns.
-pub spec fn Pool.free_blocks(self) -> Int { @chains.free_count }
+pub spec fn Pool.spec_free_count(self) -> Int { @chains.free_count }
 
 // A place among a chain's bytes. `block` has the byte before it, and is the head at the start.
 pub type Cursor { pub readonly head: u32, block: u32, pub readonly position: Size }
@@ -70,7 +68,7 @@ pub fn Cursor.start_of(head: u32) -> Cursor { Cursor { head, block: head, positi
 
 pub spec fn Cursor.is_in(self, pool: Pool) -> Bool {
   @position <= pool.bytes_of(@head).size
-    and pool.chains.blocks_of(@head).get(chain_length(@position) - 1) == @block
+    and pool.chains.blocks_of(@head).get(spec_blocks_for(@position) - 1) == @block
 }
 
 pub spec fn Cursor.is_at_end(self, pool: Pool) -> Bool {
@@ -87,7 +85,7 @@ pub type Bookmark = [u8; bookmark_size]
 pub spec fn is_bookmark(bytes: [u8], blocks: [u32], position: Int) -> Bool {
   bytes.size == 8
     and number_at(bytes, 0) == position
-    and blocks.get(chain_length(position) - 1) is some(block)
+    and blocks.get(spec_blocks_for(position) - 1) is some(block)
     and number_at(bytes, 4) == block
 }
 
@@ -113,7 +111,7 @@ pub fn Cursor.at_bookmark(head: u32, bookmark: Bookmark) -> Cursor {
 
 // How many blocks a chain of this many bytes takes, with its header.
 pub fn blocks_for(size: Size) -> Size {
-  claim result == chain_length(size)
+  claim result == spec_blocks_for(size)
 
   1 + size.ceil_div(block_size)
 }
@@ -121,7 +119,7 @@ pub fn blocks_for(size: Size) -> Size {
 // Makes as many blocks as fit in `size` bytes, along with their links.
 pub fn Pool.new(size: Size) -> Pool {
   require size <= max_size
-  claim result.block_count() == size / 260 and result.free_blocks() == size / 260
+  claim result.spec_capacity() == size / 260 and result.spec_free_count() == size / 260
   claim result.headers.is_empty()
 
   // The blocks aren't filled with zeros, since the system would only hand over their memory as each
@@ -137,13 +135,13 @@ pub fn Pool.new(size: Size) -> Pool {
 
 // How many blocks there are, free or not.
 pub fn Pool.capacity(self) -> Size {
-  claim result == @block_count()
+  claim result == @spec_capacity()
 
   @blocks.size
 }
 
 pub fn Pool.free_count(self) -> Size {
-  claim result == @free_blocks() <= @block_count()
+  claim result == @spec_free_count() <= @spec_capacity()
 
   @chains.free_count
 }
@@ -166,12 +164,13 @@ pub fn Pool.set_header(edit self, head: u32, header: Header) {
 
 // Starts a chain that has no bytes yet, and returns its head.
 pub fn Pool.start_chain(edit self, header: Header) -> u32 {
-  proved require @free_blocks() > 0
+  proved require @spec_free_count() > 0
   claim not (old @headers).has(result) and result != no_block
   claim identical(@headers, (old @headers).with_entry(result, header))
   claim identical(@contents, (old @contents).with_entry(result, []))
   claim @keeps_blocks_except(result, old self)
-  claim @free_blocks() == old @free_blocks() - 1 and @block_count() == (old self).block_count()
+  claim @spec_free_count() == old @spec_free_count() - 1
+    and @spec_capacity() == (old self).spec_capacity()
 
   head = @chains.start()
   header.write(edit @blocks[head])
@@ -183,7 +182,7 @@ pub fn Pool.start_chain(edit self, header: Header) -> u32 {
 // Whether there are enough free blocks to add `count` bytes at `end`.
 pub spec fn Pool.can_append(self, end: Cursor, count: Int) -> Bool {
   end.is_at_end(self)
-    and chain_length(end.position + count) - chain_length(end.position) <= @free_blocks()
+    and spec_blocks_for(end.position + count) - spec_blocks_for(end.position) <= @spec_free_count()
 }
 
 // Whether this is the earlier pool, but for one chain's bytes and the free blocks that those took.
@@ -193,9 +192,9 @@ pub spec fn Pool.only_grew_at(self, head: u32, earlier: Pool) -> Bool {
     and earlier.blocks_of(head).size <= @blocks_of(head).size
     and (every i, block in earlier.blocks_of(head) { @blocks_of(head)[i] == block })
     and identical(@headers, earlier.headers)
-    and @block_count() == earlier.block_count()
-    and @free_blocks() + chain_length(@bytes_of(head).size)
-      == earlier.free_blocks() + chain_length(earlier.bytes_of(head).size)
+    and @spec_capacity() == earlier.spec_capacity()
+    and @spec_free_count() + spec_blocks_for(@bytes_of(head).size)
+      == earlier.spec_free_count() + spec_blocks_for(earlier.bytes_of(head).size)
 }
 
 // How many bytes fit in the rest of a chain's last block, and in the free ones.
@@ -296,8 +295,8 @@ pub fn Pool.release(edit self, head: u32, size: Size) {
   claim identical(@headers, (old @headers).without(head))
   claim identical(@contents, (old @contents).without(head))
   claim @keeps_blocks_except(head, old self)
-  claim @free_blocks() == old @free_blocks() + chain_length(size)
-  claim @block_count() == (old self).block_count()
+  claim @spec_free_count() == old @spec_free_count() + spec_blocks_for(size)
+  claim @spec_capacity() == (old self).spec_capacity()
 
   var end = Cursor.start_of(head)
   @skip(edit end, size)

@@ -31,14 +31,14 @@ pub spec fn Queue.is_valid(self, pool: Pool) -> Bool {
 spec fn Queue.is_node(self, pool: Pool, i: Int, head: u32) -> Bool {
   pool.headers.has(head)
     and head != no_block
-    and pool.header_of(head).older == @head_at(i - 1)
-    and pool.header_of(head).newer == @head_at(i + 1)
+    and pool.spec_header(head).older == @head_at(i - 1)
+    and pool.spec_header(head).newer == @head_at(i + 1)
 }
 
 pub spec fn only_neighbors_differ(pool: Pool, earlier: Pool) -> Bool {
   pool.is_relinked(earlier) and every head: u32 {
-    pool.header_of(head).left == earlier.header_of(head).left
-      and pool.header_of(head).right == earlier.header_of(head).right
+    pool.spec_header(head).left == earlier.spec_header(head).left
+      and pool.spec_header(head).right == earlier.spec_header(head).right
   }
 }
 
@@ -47,8 +47,8 @@ pub proof fn stays_valid(queue: Queue, earlier: Pool, pool: Pool) {
   require queue.is_valid(earlier)
   require every head in queue.heads {
     pool.headers.has(head)
-      and pool.header_of(head).older == earlier.header_of(head).older
-      and pool.header_of(head).newer == earlier.header_of(head).newer
+      and pool.spec_header(head).older == earlier.spec_header(head).older
+      and pool.spec_header(head).newer == earlier.spec_header(head).newer
   }
 
   claim queue.is_valid(pool)
@@ -103,14 +103,14 @@ pub fn Queue.first(self) -> u32 {
 // Returns the applications' numbers, oldest first.
 pub fn Queue.numbers(self, pool: Pool) -> List<u32> {
   proved require @is_valid(pool)
-  claim result == @heads.map(head => pool.header_of(head).number)
+  claim result == @heads.map(head => pool.spec_header(head).number)
 
   var numbers = List<u32>(), head = @oldest
   while head != no_block {
     spec left = @heads.size - numbers.size
 
     invariant numbers.size <= @heads.size and head == @head_at(numbers.size)
-    invariant every i, number in numbers { number == pool.header_of(@heads[i]).number }
+    invariant every i, number in numbers { number == pool.spec_header(@heads[i]).number }
     decreases left
 
     header = pool.header(head)
@@ -129,10 +129,10 @@ fn Queue.join(edit self, edit pool: Pool, older: u32, newer: u32) {
   claim @newest == if newer == no_block { older } else { old @newest }
   claim @heads == old @heads and only_neighbors_differ(pool, old pool)
   claim every head: u32 {
-    was = (old pool).header_of(head)
-    pool.header_of(head).newer
+    was = (old pool).spec_header(head)
+    pool.spec_header(head).newer
         == (if head == older and head != no_block { newer } else { was.newer })
-      and pool.header_of(head).older
+      and pool.spec_header(head).older
         == (if head == newer and head != no_block { older } else { was.older })
   }
 

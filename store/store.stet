@@ -10,7 +10,7 @@ import ./index { Index }
 import ./model {
   Suspended, all_but, heap_cost, heap_in, is_heap, is_in, page_of, room_in, total_cost,
 }
-import ./pool { Pool, blocks_for, chain_length, max_size }
+import ./pool { Pool, blocks_for, spec_blocks_for, max_size }
 import ./queue { Queue }
 
 // Why a store refused a call. If several of these apply, it gives the first.
@@ -38,9 +38,9 @@ pub type Store {
   held: ProofOnly<List<Suspended>> = proof_only([]),
 }
   // No room is ever lost.
-  claim 256 * @pool.free_blocks() == room_in(@size) - total_cost(@held)
+  claim 256 * @pool.spec_free_count() == room_in(@size) - total_cost(@held)
   // There are as many blocks as fit in the size, along with their links.
-  claim 260 * @pool.block_count() <= @size < 260 * (@pool.block_count() + 1)
+  claim 260 * @pool.spec_capacity() <= @size < 260 * (@pool.spec_capacity() + 1)
   claim @index.is_valid(@pool) and @queue.is_valid(@pool)
   claim all_agree(@pool, @index, @queue, @held)
 
@@ -128,7 +128,7 @@ pub fn Store.suspend_making_room(edit self, number: u32, heap: [u8]) -> Size fai
   while cost > @free_room() {
     spec left = @held.size
 
-    invariant 0 <= discarded <= others.size and discarded <= @pool.free_blocks()
+    invariant 0 <= discarded <= others.size and discarded <= @pool.spec_free_count()
     invariant @held == others[discarded..] and @size == old @size
     invariant every fewer in 0..discarded { total_cost(others[fewer..]) + excess > 0 }
     decreases left
@@ -242,7 +242,7 @@ fn Store.head_of(self, number: u32) -> u32 fails Refused {
 
 fn Store.add(edit self, number: u32, heap: [u8], size: Size) {
   proved require not is_in(@held, number) and is_heap(heap) and size == size_when_stored(heap)
-  proved require chain_length(size) <= @pool.free_blocks()
+  proved require spec_blocks_for(size) <= @pool.spec_free_count()
   claim @held == old @held + [Suspended { number, heap }] and @size == old @size
 
   proof finds_what_is_held(self, number)
@@ -280,7 +280,7 @@ fn Store.remove(edit self, number: u32, head: u32) {
 fn Store.remove_oldest(edit self) {
   proved require not @held.is_empty()
   claim @held == (old @held)[1..] and @size == old @size
-  claim @pool.free_blocks() > (old @pool).free_blocks()
+  claim @pool.spec_free_count() > (old @pool).spec_free_count()
 
   head = @queue.first()
   number = @pool.header(head).number

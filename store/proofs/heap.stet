@@ -5,9 +5,7 @@ spec fn start_of(heap: [u8], i: Int) -> Int { heap.size / 4096 + compressed_tota
 
 pub spec fn size_when_stored(heap: [u8]) -> Int { start_of(heap, heap.size / 4096) }
 
-// Claims use this and not `marker_for`, since a user's `must not panic` can't rely on one that
-// assumes that some code returns.
-spec fn marker_of(size: Int) -> u8 {
+spec fn spec_marker_for(size: Int) -> u8 {
   if size == 1 { 0 } else if size == 4097 { 1 } else { 2 }
 }
 
@@ -23,7 +21,7 @@ spec fn is_page_at(bytes: [u8], at: Int, page: [u8]) -> Bool {
     and 0 <= at
     and at + 1 + size <= bytes.size
     and bytes[at] + 256 * bytes[at + 1] == size
-    and is_compressed(page, [marker_of(size)] + bytes[at + 2..at + 1 + size])
+    and is_compressed(page, [spec_marker_for(size)] + bytes[at + 2..at + 1 + size])
 }
 
 spec fn holds_first(bytes: [u8], heap: [u8], count: Int) -> Bool {
@@ -57,7 +55,7 @@ spec fn is_one_page_more(bytes: [u8], earlier: [u8], page: [u8]) -> Bool {
 proof fn has_its_size(page: [u8], bytes: [u8]) {
   require page.size == 4096, is_compressed(page, bytes)
   claim bytes.size == compressed_size(page) and codec.is_one_page(bytes)
-  claim bytes[0] == marker_of(bytes.size)
+  claim bytes[0] == spec_marker_for(bytes.size)
 }
 
 proof fn starts_rise(heap: [u8], i: Int, j: Int) {

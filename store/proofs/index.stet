@@ -24,12 +24,12 @@ pub spec fn Index.is_valid(self, pool: Pool) -> Bool {
   @root == @head_at(1)
     and (every position, head in @nodes { @is_node(pool, position, head) })
     and every number, head in @heads {
-      @nodes.get(@position_of(head)) == head and pool.header_of(head).number == number
+      @nodes.get(@position_of(head)) == head and pool.spec_header(head).number == number
     }
 }
 
 spec fn Index.is_node(self, pool: Pool, position: Int, head: u32) -> Bool {
-  header = pool.header_of(head)
+  header = pool.spec_header(head)
   1 <= position < 1 << 33
     and (position == 1 or @nodes.has(position / 2))
     and pool.headers.has(head)
@@ -54,8 +54,8 @@ spec fn is_leaf(pool: Pool, head: u32) -> Bool {
 
 pub spec fn only_children_differ(pool: Pool, earlier: Pool) -> Bool {
   pool.is_relinked(earlier) and every head: u32 {
-    pool.header_of(head).older == earlier.header_of(head).older
-      and pool.header_of(head).newer == earlier.header_of(head).newer
+    pool.spec_header(head).older == earlier.spec_header(head).older
+      and pool.spec_header(head).newer == earlier.spec_header(head).newer
   }
 }
 
@@ -64,9 +64,9 @@ pub proof fn stays_valid(index: Index, earlier: Pool, pool: Pool) {
   require index.is_valid(earlier)
   require every _, head in index.heads {
     pool.headers.has(head)
-      and pool.header_of(head).number == earlier.header_of(head).number
-      and pool.header_of(head).left == earlier.header_of(head).left
-      and pool.header_of(head).right == earlier.header_of(head).right
+      and pool.spec_header(head).number == earlier.spec_header(head).number
+      and pool.spec_header(head).left == earlier.spec_header(head).left
+      and pool.spec_header(head).right == earlier.spec_header(head).right
   }
 
   claim index.is_valid(pool)

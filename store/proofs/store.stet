@@ -2,7 +2,7 @@ part of store
 
 // Whether the chain at `head` is this application.
 spec fn keeps(pool: Pool, head: u32, number: u32, heap: [u8]) -> Bool {
-  header = pool.header_of(head)
+  header = pool.spec_header(head)
   pool.headers.has(head)
     and header.number == number
     and 4096 * header.page_count == heap.size > 0
@@ -18,7 +18,7 @@ spec fn all_agree(pool: Pool, index: Index, queue: Queue, held: [Suspended]) -> 
         and index.heads.get(app.number) == queue.heads[i]
     })
     and every number, head in index.heads {
-      queue.heads.has(head) and pool.header_of(head).number == number
+      queue.heads.has(head) and pool.spec_header(head).number == number
     }
 }
 
@@ -56,9 +56,9 @@ spec fn others_stay(pool: Pool, earlier: Pool, head: u32) -> Bool {
   every other: u32 {
     if other != head and earlier.headers.has(other) {
       pool.headers.has(other)
-        and pool.header_of(other).number == earlier.header_of(other).number
-        and pool.header_of(other).page_count == earlier.header_of(other).page_count
-        and pool.header_of(other).size == earlier.header_of(other).size
+        and pool.spec_header(other).number == earlier.spec_header(other).number
+        and pool.spec_header(other).page_count == earlier.spec_header(other).page_count
+        and pool.spec_header(other).size == earlier.spec_header(other).size
         and pool.bytes_of(other) == earlier.bytes_of(other)
         and pool.blocks_of(other) == earlier.blocks_of(other)
     }
