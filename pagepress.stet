@@ -15,6 +15,7 @@ import ./codec/model {
   has_unknown_marker, is_compressed, is_one_page, is_restored, is_too_long, is_too_short,
 }
 import ./codec/packer
+import ./codec/tags { packed_size }
 import ./codec/unpacker
 import ./store/store
 
@@ -125,7 +126,7 @@ pub fn decompress_into(compressed: [u8], edit page: [u8]) fails Damaged {
     page.copy_from(compressed[1..])
   } else if marker == packed_marker {
     packed = compressed[1..]
-    check_size(packed, format.packed_size(packed) else fail :truncated)
+    check_size(packed, packed_size(packed) else fail :truncated)
     unpacker.unpack(packed, edit page)
   } else {
     fail :unknown_marker(marker)

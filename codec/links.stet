@@ -9,9 +9,9 @@
 part proofs/links
 
 import masks
-import ./format { Plane, blank_plane, blocks_per_page, put_block, words_per_block, words_per_page }
+import ./format { blocks_per_page, words_per_block, words_per_page }
 import ./model { is_set }
-import ./planes
+import ./planes { Plane, blank_plane, put_block }
 import ./rows { Row, load_bytes, pick, pick_from_two, row_of, words_per_row }
 
 pub const pairs_per_page = words_per_page / (2 * words_per_row)

@@ -5,13 +5,14 @@ part proofs/packer
 
 import masks
 import ./fields
-import ./format { Plane, Tags, blank_plane, page_size, plane_size, tags_size, words_per_page }
+import ./format { page_size, plane_size, tags_size, words_per_page }
 import ./model { change_at, hash, is_set, rank, word_at }
-import ./planes
+import ./planes { Plane, blank_plane }
 import ./rows { only_changes, row_size }
 import ./shorts { Shorts, has_kept, kept_at, no_shorts, short_at }
 import ./squeeze { is_squeezed, squeeze_shorts, squeeze_words }
 import ./tagger
+import ./tags { Layout, Tags }
 
 // Writes the packed page at the start of `output`, and returns its size. If there's no room for it,
 // this writes nothing and returns none.
@@ -38,7 +39,7 @@ pub simd fn pack(page: [u8], edit output: [u8]) -> Size? {
 inline fn write_sections(
   page: [u8],
   tags: Tags,
-  layout: format.Layout,
+  layout: Layout,
   edit kept: Shorts,
   edit packed: [u8],
 ) {
@@ -137,7 +138,7 @@ inline fn partial_matches(matches: Shorts, count: Size) -> Plane {
   var partial = blank_plane
   for pair in 0..(count + 31) / 32 {
     mask = masks.bitmask_x32(k => matches.load_le16(row_size * pair + 2 * k) > 0xf)
-    format.put_pair(edit partial, pair, mask)
+    planes.put_pair(edit partial, pair, mask)
   }
 
   partial

@@ -1,111 +1,94 @@
-// Lemmas about planes, which the code reads as masks of 8, 16, 32 or 64 bits.
+// A plane has one bit for each word of a page. The code reads and writes it as masks of 8, 16, 32
+// or 64 bits.
 
+part proofs/planes
+
+import ./format { blocks_per_page, plane_size, rows_per_page, words_per_block, words_per_page }
 import ./model { is_set, new_plane, partial_plane, rank }
 
-pub proof fn rank_grows(plane: [u8], from: Int, to: Int) {
-  require 0 <= from <= to
-  decreases to
-  claim rank(plane, from) <= rank(plane, to) <= rank(plane, from) + (to - from)
+pub type Plane = [u8; plane_size]
 
-  if from < to { rank_grows(plane, from, to - 1) }
-}
+pub const blank_plane: Plane = [0; plane_size]
 
-pub proof fn none_between(plane: [u8], from: Int, to: Int) {
-  require 0 <= from <= to, every i in from..to { not is_set(plane, i) }
-  decreases to
-  claim rank(plane, to) == rank(plane, from)
+type BlockOffset = Int where 0 <= it <= plane_size - 8
 
-  if from < to { none_between(plane, from, to - 1) }
-}
+// Makes a plane eight bytes at a time. `bits_at` is given the offset of each eight.
+pub inline fn plane_of(bits_at: fn(BlockOffset) -> u64) -> Plane {
+  claim every at in 0..plane_size { result[at] == byte_of(bits_at(at / 8 * 8), at % 8) }
 
-// A selected word's place is inside its section, and before the places of later words.
-pub proof fn place_is_before(plane: [u8], i: Int, to: Int) {
-  require 0 <= i < to
-  claim rank(plane, i) + Int(is_set(plane, i)) <= rank(plane, to)
-}
+  var plane = blank_plane
+  for block in 0..blocks_per_page {
+    invariant every at in 0..8 * block { plane[at] == byte_of(bits_at(at / 8 * 8), at % 8) }
 
-// Whether a mask's low bits are the plane's, from bit `first` on.
-pub spec fn is_mask_of(mask: u64, width: Int, plane: [u8], first: Int) -> Bool {
-  every k in 0..width { has_bit(mask, k) == is_set(plane, first + k) }
-}
-
-pub proof fn mask_counts(mask: u64, width: Int, plane: [u8], first: Int, k: Int) {
-  require is_mask_of(mask, width, plane, first), 0 <= first, 0 <= k <= width <= 64
-  decreases k
-  claim rank(plane, first + k) == rank(plane, first) + count_ones(mask, k)
-
-  if k > 0 { mask_counts(mask, width, plane, first, k - 1) }
-}
-
-pub proof fn ones_below(mask: u8, k: Int) {
-  require 0 <= k < 8
-  claim (mask & ((u8(1) << k) - 1)).count_ones() == count_ones(mask, k)
-}
-
-pub proof fn mask_of_8(plane: [u8], at: Int) {
-  require 0 <= at < plane.size
-  claim is_mask_of(plane[at], 8, plane, 8 * at)
-  claim rank(plane, 8 * at + 8) == rank(plane, 8 * at) + plane[at].count_ones()
-
-  mask_counts(plane[at], 8, plane, 8 * at, 8)
-}
-
-pub proof fn mask_of_16(plane: [u8], at: Int) {
-  require 0 <= at <= plane.size - 2
-  claim is_mask_of(plane.load_le16(at), 16, plane, 8 * at)
-  claim rank(plane, 8 * at + 16) == rank(plane, 8 * at) + plane.load_le16(at).count_ones()
-
-  mask_counts(plane.load_le16(at), 16, plane, 8 * at, 16)
-}
-
-pub proof fn mask_of_32(plane: [u8], at: Int) {
-  require 0 <= at <= plane.size - 4
-  claim is_mask_of(plane.load_le32(at), 32, plane, 8 * at)
-}
-
-pub proof fn mask_of_64(plane: [u8], at: Int) {
-  require 0 <= at <= plane.size - 8
-  claim is_mask_of(plane.load_le64(at), 64, plane, 8 * at)
-  claim rank(plane, 8 * at + 64) == rank(plane, 8 * at) + plane.load_le64(at).count_ones()
-
-  mask_counts(plane.load_le64(at), 64, plane, 8 * at, 64)
-}
-
-pub proof fn same_bits(a: [u8], b: [u8]) {
-  require a.size == 128, b.size == 128, every i in 0..1024 { is_set(a, i) == is_set(b, i) }
-  claim a == b
-
-  prove every at in 0..128 { a[at] == b[at] } by {
-    prove every k in 0..8 { has_bit(a[at], k) == has_bit(b[at], k) }
+    plane.store_le64(8 * block, bits_at(8 * block))
   }
+
+  plane
 }
 
-// Combining two planes eight bytes at a time is the same as combining each byte.
-pub proof fn combined_bytes(a: [u8], b: [u8], at: Int) {
-  require a.size == 128, b.size == 128, 0 <= at < 128
+// Sets the bits of one block's words.
+pub inline fn put_block(edit plane: Plane, block: Int, mask: u64) {
+  require 0 <= block < blocks_per_page
+  claim every i in 0..words_per_page {
+    is_set(plane, i) == if i / 64 == block { has_bit(mask, i % 64) } else { is_set(old plane, i) }
+  }
 
-  spec x = a.load_le64(at / 8 * 8)
-  spec y = b.load_le64(at / 8 * 8)
-
-  claim byte_of(x & y, at % 8) == a[at] & b[at]
-  claim byte_of(x & ~y, at % 8) == a[at] & ~b[at]
-  claim byte_of(x | y, at % 8) == a[at] | b[at]
-
-  loaded_word_has_bytes(a, at / 8 * 8)
-  loaded_word_has_bytes(b, at / 8 * 8)
-  prove byte_of(x, at % 8) == a[at] and byte_of(y, at % 8) == b[at]
-  combined_byte(x, y, at % 8)
+  plane.store_le64(8 * block, mask)
+  proof mask_of_64(plane, 8 * block)
 }
 
-proof fn combined_byte(x: u64, y: u64, k: Int) {
-  require 0 <= k < 8
-  claim byte_of(x & y, k) == byte_of(x, k) & byte_of(y, k) by bits
-  claim byte_of(x & ~y, k) == byte_of(x, k) & ~byte_of(y, k) by bits
-  claim byte_of(x | y, k) == byte_of(x, k) | byte_of(y, k) by bits
+// Sets the bits of two rows' words.
+pub inline fn put_pair(edit plane: Plane, pair: Int, mask: u32) {
+  require 0 <= pair < rows_per_page / 2
+  claim every i in 0..words_per_page {
+    is_set(plane, i) == if i / 32 == pair { has_bit(mask, i % 32) } else { is_set(old plane, i) }
+  }
+
+  plane.store_le32(4 * pair, mask)
 }
 
-pub proof fn follow_tags(matches: [u8], differs: [u8], i: Int) {
-  require 0 <= i < 1024
-  claim is_set(new_plane(matches, differs), i) == (is_set(differs, i) and not is_set(matches, i))
-  claim is_set(partial_plane(matches, differs), i) == (is_set(differs, i) and is_set(matches, i))
+// Sets the bits of one row's words.
+pub inline fn put_row(edit plane: Plane, row: Int, mask: u16) {
+  require 0 <= row < rows_per_page
+  claim every i in 0..words_per_page {
+    is_set(plane, i) == if i / 16 == row { has_bit(mask, i % 16) } else { is_set(old plane, i) }
+  }
+
+  plane.store_le16(2 * row, mask)
+}
+
+// Returns the words that are in both planes.
+pub inline fn both(a: Plane, b: Plane) -> Plane {
+  claim every at in 0..plane_size { result[at] == a[at] & b[at] }
+  claim every i in 0..words_per_page { is_set(result, i) == (is_set(a, i) and is_set(b, i)) }
+
+  plane = plane_of(at => a.load_le64(at) & b.load_le64(at))
+  prove every at in 0..plane_size { plane[at] == a[at] & b[at] } by { combined_bytes(a, b, at) }
+
+  plane
+}
+
+// Returns the words that are in either plane.
+pub inline fn either(a: Plane, b: Plane) -> Plane {
+  claim every i in 0..words_per_page { is_set(result, i) == (is_set(a, i) or is_set(b, i)) }
+
+  plane = plane_of(at => a.load_le64(at) | b.load_le64(at))
+  prove every at in 0..plane_size { plane[at] == a[at] | b[at] } by { combined_bytes(a, b, at) }
+
+  plane
+}
+
+// Returns how many words are in a plane.
+pub inline fn count_words(plane: Plane) -> Size {
+  claim result == rank(plane, words_per_page)
+
+  var count = 0
+  for block in 0..blocks_per_page {
+    invariant count == rank(plane, words_per_block * block)
+
+    proof mask_of_64(plane, 8 * block)
+    count += plane.load_le64(8 * block).count_ones()
+  }
+
+  count
 }

@@ -2,13 +2,14 @@
 
 import masks
 import ./format {
-  Tags, blank_plane, dictionary_size, low_bit_count, page_size, position_of, put_row, rows_per_page,
-  words_per_page,
+  dictionary_size, low_bit_count, page_size, position_of, rows_per_page, words_per_page,
 }
-import ./shorts { Shorts, has_kept, kept_at, put_short }
 import ./links { Links, Positions, follow, pairs_per_page }
 import ./model { change_at, hash, is_set, packing_entry, word_at }
+import ./planes { Plane, blank_plane, put_row }
 import ./rows { Row, load_row, only_changes, row_of, row_size, words_per_row }
+import ./shorts { Shorts, has_kept, kept_at, put_short }
+import ./tags { Tags }
 
 // `output` is only prefetched.
 pub inline fn tag_words(page: [u8], edit kept: Shorts, output: [u8]) -> Tags {
@@ -45,7 +46,7 @@ pub inline fn tag_words(page: [u8], edit kept: Shorts, output: [u8]) -> Tags {
     pair += 1
   }
 
-  Tags { matches: format.both(near, positions.used), differs: format.both(unequal, positions.used) }
+  Tags { matches: planes.both(near, positions.used), differs: planes.both(unequal, positions.used) }
 }
 
 spec fn has_positions(page: [u8], positions: Positions, count: Int) -> Bool {
@@ -129,8 +130,8 @@ spec fn has_comparisons(page: [u8], near: [u8], unequal: [u8], count: Int) -> Bo
 inline fn compare_row(
   row: Int,
   changes: Row,
-  edit near: format.Plane,
-  edit unequal: format.Plane,
+  edit near: Plane,
+  edit unequal: Plane,
   page: ProofOnly<List<u8>>,
 ) {
   require 0 <= row < rows_per_page

@@ -6,8 +6,7 @@ part proofs/row_unpacker
 
 import ./fields { has_numbers_from, widened }
 import ./format {
-  Layout, Plane, Tags, blocks_per_page, count_ones, dictionary_size, packed_size, page_size,
-  position_of, tags_size, words_per_page,
+  blocks_per_page, dictionary_size, page_size, position_of, tags_size, words_per_page,
 }
 import ./links { Links, Positions, follow, pairs_per_page }
 import ./model {
@@ -15,11 +14,12 @@ import ./model {
   new_word_at, new_words_in, nibble_at, partial_in, position_at, positions_in, rank, unpacked_word,
   unpacking_entry, word_at,
 }
-import ./planes
+import ./planes { Plane, count_words }
 import ./rows {
   Row, blend, load_bytes, load_row, pick, row_of, row_size, store_bytes, store_words, words_per_row,
 }
 import ./spread { Counted, merge_bytes, spread_words }
+import ./tags { Layout, Tags, packed_size }
 
 pub inline fn unpack(packed: [u8], edit page: [u8]) {
   require page.size == page_size, packed.size >= tags_size, packed_size(packed) == packed.size
@@ -28,7 +28,7 @@ pub inline fn unpack(packed: [u8], edit page: [u8]) {
   tags = Tags.read(packed)
   var positions = Positions {}
   find_positions(packed, tags, edit positions, edit page)
-  fields.unpack_ten_bits(packed, count_ones(tags.partial_words()), edit page)
+  fields.unpack_ten_bits(packed, count_words(tags.partial_words()), edit page)
   replay_dictionary(packed, tags, positions, edit page)
 }
 
@@ -44,7 +44,7 @@ inline fn find_positions(packed: [u8], tags: Tags, edit positions: Positions, ed
 
   Layout { positions_start, low_bits_start, .. } = tags.layout()
   new_words = tags.new_words()
-  new_count = count_ones(new_words)
+  new_count = count_words(new_words)
   list_new_positions(packed, positions_start, new_count, edit scratch)
 
   section_size = low_bits_start - positions_start
@@ -76,7 +76,7 @@ inline fn find_positions(packed: [u8], tags: Tags, edit positions: Positions, ed
     match_at += tags.matches.load_le64(8 * block).count_ones()
   }
 
-  positions.used = format.either(tags.matches, tags.differs)
+  positions.used = planes.either(tags.matches, tags.differs)
   positions.fill_planes()
 }
 
@@ -110,7 +110,7 @@ inline fn replay_dictionary(packed: [u8], tags: Tags, positions: Positions, edit
 
   new_words = tags.new_words()
   partial_words = tags.partial_words()
-  var new_end = tags_size, low_bits_end = page_size - 4 * count_ones(partial_words)
+  var new_end = tags_size, low_bits_end = page_size - 4 * count_words(partial_words)
   var dictionary = [u32(0); dictionary_size], pair = 0
   while pair < pairs_per_page {
     invariant new_end == tags_size + 4 * rank(new_in(packed), 32 * pair)

@@ -3,9 +3,9 @@
 
 part proofs/spread
 
-import ./format { Plane, blocks_per_page, plane_of, plane_size }
+import ./format { blocks_per_page, plane_size }
 import ./model { is_set, rank }
-import ./planes
+import ./planes { Plane, plane_of }
 import ./rows { ByteRow, Row, blend, blend_bytes, byte_row_of, pick, pick_bytes, row_of, row_size }
 
 // A plane, and for each of its bytes, how many bits of the same block are set before that byte.

@@ -4,9 +4,9 @@
 
 part proofs/squeeze
 
-import ./format { Plane, page_size, plane_size, tags_size, words_per_page }
+import ./format { page_size, plane_size, tags_size, words_per_page }
 import ./model { is_set, rank, word_at }
-import ./planes
+import ./planes { Plane }
 import ./rows { only_changes, pick, pick_bytes, row_size, store_bytes }
 import ./shorts { Shorts, short_at }
 

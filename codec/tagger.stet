@@ -1,11 +1,12 @@
 // Tags a page's words by whichever of two versions suits the processor.
 
-import ./format { Plane, Tags, blank_plane, page_size, words_per_page }
+import ./format { page_size, words_per_page }
 import ./model { does_differ, does_match, has_tags, is_set }
-import ./planes
+import ./planes { Plane, blank_plane }
 import ./row_tagger
 import ./rows { only_changes }
 import ./shorts { Shorts, has_kept, kept_at, short_at }
+import ./tags { Tags }
 import ./word_tagger
 
 // `output` is only prefetched.

@@ -1,8 +1,9 @@
 // Unpacks a page by whichever of two versions suits the processor.
 
-import ./format { packed_size, page_size, tags_size }
+import ./format { page_size, tags_size }
 import ./model { is_unpacking, unpacked_word, word_at }
 import ./row_unpacker
+import ./tags { packed_size }
 import ./word_unpacker
 
 // Overwrites `page` with a packed page.

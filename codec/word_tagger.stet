@@ -3,12 +3,14 @@
 
 import masks
 import ./format {
-  Plane, Tags, blank_plane, blocks_per_page, dictionary_size, low_bit_count, page_size, position_of,
-  put_block, words_per_block, words_per_page,
+  blocks_per_page, dictionary_size, low_bit_count, page_size, position_of, words_per_block,
+  words_per_page,
 }
 import ./model { change_at, does_differ, does_match, hash, is_set, packing_entry, word_at }
+import ./planes { Plane, blank_plane, put_block }
 import ./rows { only_changes, row_size }
 import ./shorts { Shorts, has_kept, kept_at, put_short }
+import ./tags { Tags }
 
 // A zero word replaces this spare entry, so that it needs no branch. Its low four bits are the
 // position that zero hashes to.

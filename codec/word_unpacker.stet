@@ -6,8 +6,8 @@ part proofs/word_unpacker
 
 import masks
 import ./format {
-  Layout, Tags, blocks_per_page, dictionary_size, low_bit_count, packed_size, page_size,
-  position_of, tags_size, words_per_block,
+  blocks_per_page, dictionary_size, low_bit_count, page_size, position_of, tags_size,
+  words_per_block,
 }
 import ./model {
   is_set, is_used, is_whole, low_bits_at, matches_in, new_in, new_word_at, new_words_end,
@@ -15,6 +15,7 @@ import ./model {
 }
 import ./planes { is_mask_of }
 import ./rows { put_word }
+import ./tags { Layout, Tags, packed_size }
 
 // Two spare entries follow the dictionary's own. Nothing writes the first, so it stays zero, and
 // nothing reads the second.
