@@ -9,7 +9,7 @@ fn check_every_run_of_pages(heap: [u8]) {
   var pool = Pool(260 * blocks_for(4099 * page_count))
   head = pool.start_chain(Header { number: 0, page_count: u32(page_count), size: 0 })
   write(edit pool, head, page_count, heap)
-  expect pool.capacity() - pool.free_count() == blocks_for(stored_size(heap))
+  expect pool.capacity() - pool.free_count() == blocks_for(size_in_chain(heap))
 
   for first in 0..page_count {
     var output = List.filled(heap.size - first * page_size, u8(0xa5))
@@ -19,7 +19,7 @@ fn check_every_run_of_pages(heap: [u8]) {
 }
 
 test "a page takes two bytes more than its compressed size" {
-  expect stored_size(blank_page()) == 3 and stored_size(blank_page() + noise_page(1)) == 4102
+  expect size_in_chain(blank_page()) == 3 and size_in_chain(blank_page() + noise_page(1)) == 4102
 }
 
 test "a heap takes just the blocks that its size calls for, and is read from any page" (seed: Int) {

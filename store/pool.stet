@@ -237,17 +237,18 @@ fn Pool.append_in_block(edit self, edit end: Cursor, bytes: [u8]) {
 pub fn Pool.overwrite(edit self, edit cursor: Cursor, bytes: [u8]) {
   spec start = old cursor.position
   spec earlier = (old self).bytes_of(old cursor.head)
+  spec changed = earlier[..start] + bytes + earlier[start + bytes.size..]
 
   require 0 < bytes.size <= block_size - cursor.position % block_size
   proved require cursor.is_in(self) and cursor.position + bytes.size <= @bytes_of(cursor.head).size
   claim cursor.is_in(self) and cursor.head == old cursor.head
-  claim cursor.position == start + bytes.size and @only_grew_at(cursor.head, old self)
-  claim @bytes_of(cursor.head) == earlier[..start] + bytes + earlier[start + bytes.size..]
+  claim cursor.position == start + bytes.size
+  claim identical(@contents, (old @contents).with_entry(cursor.head, changed))
+  claim identical(@headers, old @headers) and identical(@chains, old @chains)
 
   offset = cursor.position % block_size
   @skip(edit cursor, bytes.size)
   @blocks[cursor.block][offset..offset + bytes.size].copy_from(bytes)
-  spec changed = earlier[..start] + bytes + earlier[start + bytes.size..]
   @contents = proof_only(@contents.with_entry(cursor.head, changed))
 }
 

@@ -5,7 +5,7 @@ part proofs/store
 
 import ../pagepress { page_size }
 import ./header { Header, block_size }
-import ./heap as stored_heap { holds, size_when_stored }
+import ./heap as heaps { holds, spec_size_in_chain }
 import ./index { Index }
 import ./model {
   Suspended, all_but, heap_cost, heap_in, is_heap, is_in, page_of, room_in, total_cost,
@@ -161,7 +161,7 @@ pub fn Store.resume(edit self, number: u32, edit heap: [u8]) fails Refused {
   head = @head_of(number)
   if heap.size != Int(@pool.header(head).page_count) * page_size { fail :wrong_size }
 
-  stored_heap.read(@pool, head, 0, edit heap, proof_only(kept))
+  heaps.read(@pool, head, 0, edit heap, proof_only(kept))
   @remove(number, head)
 }
 
@@ -183,7 +183,7 @@ pub fn Store.read_page(self, number: u32, page_number: Int, edit page: [u8]) fai
   if not 0 <= page_number < @pool.header(head).page_count { fail :no_such_page }
   if page.size != page_size { fail :wrong_size }
 
-  stored_heap.read(@pool, head, page_number, edit page, proof_only(kept))
+  heaps.read(@pool, head, page_number, edit page, proof_only(kept))
 }
 
 pub fn Store.discard(edit self, number: u32) fails Refused {
@@ -220,16 +220,16 @@ pub fn Store.numbers(self) -> List<u32> {
 
 fn measure(heap: [u8]) -> Size fails Refused {
   claim if is_heap(heap) { succeeds } else { fails :wrong_size }
-  claim if succeeds { result == size_when_stored(heap) }
+  claim if succeeds { result == spec_size_in_chain(heap) }
 
   if heap.is_empty() or heap.size % page_size != 0 { fail :wrong_size }
-  stored_heap.stored_size(heap)
+  heaps.size_in_chain(heap)
 }
 
-fn cost_for(stored_size: Size) -> Size {
-  proved require stored_size <= 1 << 49
+fn cost_for(size_in_chain: Size) -> Size {
+  proved require size_in_chain <= 1 << 49
 
-  blocks_for(stored_size) * block_size
+  blocks_for(size_in_chain) * block_size
 }
 
 fn Store.head_of(self, number: u32) -> u32 fails Refused {
@@ -241,14 +241,14 @@ fn Store.head_of(self, number: u32) -> u32 fails Refused {
 }
 
 fn Store.add(edit self, number: u32, heap: [u8], size: Size) {
-  proved require not is_in(@held, number) and is_heap(heap) and size == size_when_stored(heap)
+  proved require not is_in(@held, number) and is_heap(heap) and size == spec_size_in_chain(heap)
   proved require spec_blocks_for(size) <= @pool.spec_free_count()
   claim @held == old @held + [Suspended { number, heap }] and @size == old @size
 
   proof finds_what_is_held(self, number)
   page_count = u32(heap.size / page_size)
   head = @pool.start_chain(Header { number, page_count, size: u32(size) })
-  stored_heap.write(edit @pool, head, page_count, heap)
+  heaps.write(edit @pool, head, page_count, heap)
   proof index.stays_valid(@index, old @pool, @pool)
   @index.add(edit @pool, head)
   proof queue.stays_valid(@queue, old @pool, @pool)

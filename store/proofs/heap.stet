@@ -1,9 +1,10 @@
 part of heap
 
-// Where page i starts among a chain's bytes.
+// Where page i starts among a chain's bytes. The table has a byte for each page, and the size and
+// body of each earlier page take one byte more than its compressed size.
 spec fn start_of(heap: [u8], i: Int) -> Int { heap.size / 4096 + compressed_total(heap, i) + i }
 
-pub spec fn size_when_stored(heap: [u8]) -> Int { start_of(heap, heap.size / 4096) }
+pub spec fn spec_size_in_chain(heap: [u8]) -> Int { start_of(heap, heap.size / 4096) }
 
 spec fn spec_marker_for(size: Int) -> u8 {
   if size == 1 { 0 } else if size == 4097 { 1 } else { 2 }
@@ -40,7 +41,7 @@ spec fn marks_first(bytes: [u8], blocks: [u32], heap: [u8], count: Int) -> Bool 
 pub spec fn holds(bytes: [u8], blocks: [u32], heap: [u8]) -> Bool {
   opaque
 
-  claim if result { bytes.size == size_when_stored(heap) }
+  claim if result { bytes.size == spec_size_in_chain(heap) }
 
   page_count = heap.size / 4096
   holds_first(bytes, heap, page_count) and marks_first(bytes, blocks, heap, page_count / 8)

@@ -6,7 +6,7 @@ spec fn keeps(pool: Pool, head: u32, number: u32, heap: [u8]) -> Bool {
   pool.headers.has(head)
     and header.number == number
     and 4096 * header.page_count == heap.size > 0
-    and header.size == size_when_stored(heap)
+    and header.size == spec_size_in_chain(heap)
     and holds(pool.bytes_of(head), pool.blocks_of(head), heap)
 }
 
