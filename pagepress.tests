@@ -1,16 +1,15 @@
 import sim
-import ./tests/pages { blank_page, mixed_page, noise_page, page_of }
+import ./tests/pages {
+  barely_packable_page, blank_page, mixed_page, noise_page, page_starting_with, random_page,
+}
 import ./tests/plain
 
 // One page for each marker. The packed one has every tag.
 fn page_of_each_kind() -> List<List<u8>> {
-  [blank_page(), noise_page(1), page_of([0x400, 0, 0x400, 0x7ff, 5])]
+  [blank_page(), random_page(1), page_starting_with([0x400, 0, 0x400, 0x7ff, 5])]
 }
 
-// A page of new words and then zeros. Its packed size, with the marker, is 257 and 4 for each word.
-fn new_words(count: Size) -> List<u32> { List.filled_by(count, i => u32((i + 1) * 1024)) }
-
-fn page_ending_in_one() -> List<u8> { page_of(List.filled(1023, u32(0)) + [1]) }
+fn page_ending_in_one() -> List<u8> { page_starting_with(List.filled(1023, u32(0)) + [1]) }
 
 test "every page comes back" (seed: Int) {
   page = mixed_page(seed)
@@ -45,19 +44,16 @@ test "a page's bytes don't depend on the pages before it" (first: Int, second: I
 }
 
 test "a page is packed only if that makes it smaller" {
-  // These take 4,093 bytes, and each two exact matches take one more.
-  words = new_words(959)
-  last = words[958]
-  smaller = page_of(words + List.filled(4, last))
+  smaller = barely_packable_page(4)
   expect compress(smaller) == [u8(2)] + plain.pack(smaller) and compress(smaller).size == 4095
   expect decompress(compress(smaller)) == smaller
 
-  no_smaller = page_of(words + List.filled(5, last))
+  no_smaller = barely_packable_page(5)
   expect compress(no_smaller) == [u8(1)] + no_smaller
 }
 
 test "a packed page that's larger than it need be is still read" {
-  page = page_of(new_words(1024))
+  page = noise_page(0)
   expect decompress([u8(2)] + plain.pack(page)) == page
 }
 
@@ -76,13 +72,13 @@ test "a blank page takes one byte" {
 }
 
 test "a page that won't shrink is stored as it is" (seed: Int) {
-  page = noise_page(seed)
+  page = random_page(seed)
   expect compress(page) == [u8(1)] + page
   expect decompress(compress(page)) == page
 }
 
 test "input that's cut short anywhere is refused" {
-  var restored = noise_page(2)
+  var restored = random_page(2)
   for page in page_of_each_kind() {
     compressed = compress(page)
     for size in 0..compressed.size {
@@ -90,7 +86,7 @@ test "input that's cut short anywhere is refused" {
     }
   }
 
-  expect restored == noise_page(2)
+  expect restored == random_page(2)
 }
 
 test "input with anything after the page is refused" (extra: u8) {
@@ -107,12 +103,12 @@ test "an unknown marker is refused" {
 
 test "what was in the caller's buffers makes no difference, and the rest of them is kept" {
   for page in page_of_each_kind() {
-    before = noise_page(3) + noise_page(4)
+    before = random_page(3) + random_page(4)
     var output = copy before
     size = compress_into(page, edit output)
     expect output == compress(page) + before[size..]
 
-    var restored = noise_page(5)
+    var restored = random_page(5)
     decompress_into(output[..size], edit restored)
     expect restored == page
   }

@@ -64,7 +64,7 @@ fn measure(name: Str, make_batch: fn(Int) -> List<u8>) -> F64 {
   percent
 }
 
-fn noise(seed: Int) -> List<u8> {
+fn random_bytes(seed: Int) -> List<u8> {
   var rng = random.new(seed)
   rng.bytes(mebibyte)
 }
@@ -73,6 +73,6 @@ fn main() {
   percent = measure("heaps", seed => App.all.flat_map(app => heaps.make(app, seed)))
   if percent > 55.0 { panic("the heaps weren't roughly halved") }
 
-  _ = measure("noise", seed => noise(seed))
+  _ = measure("random", random_bytes)
   _ = measure("blank", _ => List.filled(mebibyte, u8(0)))
 }

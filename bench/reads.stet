@@ -2,8 +2,9 @@
 
 import pagepress { Store, page_size }
 import random
-import ../tests/numbered { blank_heap, heap_of, pointer_heap, pointer_page }
-import ../tests/pages { blank_page, mixed_page, noise_page }
+import ../tests/pages {
+  Shares, any_page, blank_heap, blank_page, heap_of, pointer_heap, random_page,
+}
 
 const page_count = 65_536
 const time_limit = 10s
@@ -64,14 +65,10 @@ fn scatter(edit store: Store, edit rng: random.Rng) {
   for number in shuffled(count, edit rng) { store.discard(u32(number)) }
 }
 
-fn any_page(seed: Int) -> List<u8> {
-  var rng = random.new(seed)
-  match rng.below(4) {
-    0 => blank_page()
-    1 => pointer_page(rng.below(page_count))
-    2 => noise_page(seed)
-    else => mixed_page(seed)
-  }
+// Has as many pages of each kind, in a random order.
+fn any_heap(edit rng: random.Rng) -> List<u8> {
+  seeds = shuffled(page_count, edit rng)
+  heap_of(page_count, k => any_page(seeds[k], Shares { blank: 1, random: 1, pointer: 1, mixed: 1 }))
 }
 
 fn read_in_each_order(kind: Str, edit store: Store, heap: [u8], edit rng: random.Rng) {
@@ -88,8 +85,8 @@ fn read_each_kind_of_heap() {
   scatter(edit store, edit rng)
   read_in_each_order("scattered blank", edit store, blank_heap(page_count), edit rng)
   read_in_each_order("scattered pointers", edit store, pointer_heap(page_count), edit rng)
-  read_in_each_order("scattered noise", edit store, heap_of(page_count, noise_page), edit rng)
-  read_in_each_order("scattered mixture", edit store, heap_of(page_count, any_page), edit rng)
+  read_in_each_order("scattered random", edit store, heap_of(page_count, random_page), edit rng)
+  read_in_each_order("scattered mixture", edit store, any_heap(edit rng), edit rng)
 }
 
 fn main() {

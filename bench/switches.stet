@@ -3,6 +3,7 @@
 import pagepress { Store, page_size }
 import random
 import ../demo/heaps { App }
+import ../tests/pages { noise_word }
 
 const switch_count = 20_000
 const time_limit = 10s
@@ -114,10 +115,6 @@ fn make_room_in_crowd(edit store: Store, count: Size, step: u32) {
   check_time("{switch_count} rounds of making room among them", began)
   if store.numbers() != expected { panic("the wrong ones were discarded") }
 }
-
-// No two nearby words share their upper bits, so a page of these won't shrink, and no two pages are
-// the same.
-fn noise_word(i: Size) -> u32 { u32.wrap(1024 * (i + 1) + (i >> 22)) }
 
 // Fills the largest store with one heap, to its last block, by suspending and then by making room.
 fn fill_with_one_heap() {

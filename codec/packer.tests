@@ -1,4 +1,4 @@
-import ../tests/pages { mixed_page, noise_page, page_of }
+import ../tests/pages { mixed_page, page_starting_with, random_page }
 import ../tests/plain
 
 fn packed(page: [u8]) -> List<u8> {
@@ -10,7 +10,7 @@ fn packed(page: [u8]) -> List<u8> {
 test "the format, worked by hand" {
   // The upper bits of 0x400 are 1, which hashes to position 9, and those of 5 hash to position 0.
   // So the tags are new, zero, exact, partial, and partial against the entry's first value of zero.
-  page = page_of([0x400, 0, 0x400, 0x7ff, 5])
+  page = page_starting_with([0x400, 0, 0x400, 0x7ff, 5])
   matches = [u8(0b11100)] + List.filled(127, u8(0))
   differs = [u8(0b11001)] + List.filled(127, u8(0))
   rest: List<u8> = [0x00, 0x04, 0, 0, 0x99, 0x00, 0xff, 0b0001_0111, 0]
@@ -24,10 +24,10 @@ test "it packs as the plain version does" (seed: Int) {
 
 test "it packs as the plain version does when every word has the same tag" {
   page = each(
-    page_of([]),
-    page_of([u32.max_value(); 1024]),
-    page_of(List.filled_by(1024, i => u32(1 + i % 1023))),
-    noise_page(1),
+    page_starting_with([]),
+    page_starting_with([u32.max_value(); 1024]),
+    page_starting_with(List.filled_by(1024, i => u32(1 + i % 1023))),
+    random_page(1),
   )
 
   expect packed(page) == plain.pack(page)

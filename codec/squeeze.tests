@@ -1,4 +1,4 @@
-import ../tests/pages { noise_page }
+import ../tests/pages { random_page }
 import ./shorts { no_shorts }
 
 // The planes from 0 and from 128 have every mask between them.
@@ -18,7 +18,7 @@ fn selected_items(bytes: [u8], item_size: Size, selected: Plane) -> List<u8> {
 }
 
 test "the selected words follow the tags' place" {
-  page = noise_page(1)
+  page = random_page(1)
   selected = each(plane_from(0), plane_from(128), [u8(0); plane_size], [u8(0xff); plane_size])
   expected = selected_items(page, 4, selected)
   var output = List.filled(tags_size + expected.size, u8(7))
@@ -27,7 +27,7 @@ test "the selected words follow the tags' place" {
 }
 
 test "the selected numbers come first, and then a row of zeros" {
-  bytes = copy noise_page(2)[..2 * words_per_page]
+  bytes = copy random_page(2)[..2 * words_per_page]
   selected = each(plane_from(0), plane_from(128), [u8(0); plane_size], [u8(0xff); plane_size])
   group_count = each(0, 1, 5, plane_size)
   expected = selected_items(bytes[..16 * group_count], 2, selected)

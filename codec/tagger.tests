@@ -1,4 +1,4 @@
-import ../tests/pages { mixed_page, noise_page, page_of }
+import ../tests/pages { mixed_page, page_starting_with, random_page }
 import ../tests/plain
 import ./shorts { no_shorts }
 
@@ -15,10 +15,10 @@ test "both versions tag as the plain one does" (seed: Int) { expect_same_tags(mi
 test "both versions tag as the plain one does when every word has the same tag" {
   expect_same_tags(
     each(
-      page_of([]),
-      page_of([u32.max_value(); 1024]),
-      page_of(List.filled_by(1024, i => u32(1 + i % 1023))),
-      noise_page(1),
+      page_starting_with([]),
+      page_starting_with([u32.max_value(); 1024]),
+      page_starting_with(List.filled_by(1024, i => u32(1 + i % 1023))),
+      random_page(1),
     )
   )
 }

@@ -1,10 +1,10 @@
 import random
-import ../tests/pages { mixed_page, noise_page, odd_packed_page, page_of }
+import ../tests/pages { mixed_page, odd_packed_page, page_starting_with, random_page }
 import ../tests/plain
 
 // A test has no AVX-512, so `unpack` alone would never run the version for it.
 fn unpacked(packed: [u8]) -> List<u8> {
-  var page = noise_page(0), by_rows = noise_page(1), by_words = noise_page(2)
+  var page = random_page(0), by_rows = random_page(1), by_words = random_page(2)
   unpack(packed, edit page)
   row_unpacker.unpack(packed, edit by_rows)
   word_unpacker.unpack(packed, edit by_words)
@@ -30,7 +30,7 @@ test "it undoes the plain version's packing when a run of words has the same tag
   )
 
   count = each(0, 1, 15, 16, 17, 512, 1023, 1024)
-  page = page_of(List.filled(each(0, 1024 - count), u32(0)) + run[..count])
+  page = page_starting_with(List.filled(each(0, 1024 - count), u32(0)) + run[..count])
   expect unpacked(plain.pack(page)) == page
 }
 

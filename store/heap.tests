@@ -1,5 +1,4 @@
-import ../tests/numbered { blank_heap, mixed_heap }
-import ../tests/pages { blank_page, mixed_page, noise_page }
+import ../tests/pages { blank_heap, blank_page, mixed_page, random_page, striped_heap }
 import ./header { Header }
 import ./pool { blocks_for }
 
@@ -19,24 +18,24 @@ fn check_every_run_of_pages(heap: [u8]) {
 }
 
 test "a page takes two bytes more than its compressed size" {
-  expect size_in_chain(blank_page()) == 3 and size_in_chain(blank_page() + noise_page(1)) == 4102
+  expect size_in_chain(blank_page()) == 3 and size_in_chain(blank_page() + random_page(1)) == 4102
 }
 
 test "a heap takes just the blocks that its size calls for, and is read from any page" (seed: Int) {
-  check_every_run_of_pages(mixed_page(seed) + blank_page() + noise_page(seed) + mixed_page(~seed))
+  check_every_run_of_pages(mixed_page(seed) + blank_page() + random_page(seed) + mixed_page(~seed))
 }
 
 test "a page's size can cross from one block to the next" {
   // The table takes 87 bytes, and the blank pages take 168.
-  check_every_run_of_pages(blank_heap(84) + noise_page(1) + mixed_page(1) + noise_page(2))
+  check_every_run_of_pages(blank_heap(84) + random_page(1) + mixed_page(1) + random_page(2))
 }
 
 test "a page is found on either side of a group's edge" {
   page_count = each(7, 8, 9, 15, 16, 17)
-  check_every_run_of_pages(mixed_heap(page_count))
+  check_every_run_of_pages(striped_heap(page_count))
 }
 
 test "the table and a group can each end at a block's edge" {
   page_count = each(255, 256, 257, 264)
-  check_every_run_of_pages(blank_heap(page_count - 1) + noise_page(1))
+  check_every_run_of_pages(blank_heap(page_count - 1) + random_page(1))
 }

@@ -4,7 +4,7 @@
 
 import pagepress { Damaged, max_compressed_size, page_size }
 import random
-import ./pages { blank_page, mixed_page, noise_page, odd_packed_page }
+import ./pages { Shares, any_page, odd_packed_page }
 import ./plain
 
 const round_count = 3000
@@ -92,12 +92,7 @@ fn with_flipped_bit(input: [u8], bit: Int) -> List<u8> {
 fn main() {
   var rng = random.new(1), tally = Tally {}
   for seed in 0..round_count {
-    page = match seed % 20 {
-      0 => blank_page()
-      1 => noise_page(seed)
-      else => mixed_page(seed)
-    }
-
+    page = any_page(seed, Shares { blank: 1, random: 1, mixed: 18 })
     for input in [check_compressing(page, edit rng), [u8(2)] + odd_packed_page(seed)] {
       tally.check_restoring(input, edit rng)
       for damaged in damaged_copies(input, edit rng) { tally.check_restoring(damaged, edit rng) }

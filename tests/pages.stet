@@ -1,17 +1,76 @@
-// Pages for the tests to compress.
+// Pages and heaps for the tests and benchmarks.
 
 import random
 
 // Returns a page that begins with these words, and is zero after them.
-pub fn page_of(words: [u32]) -> List<u8> {
+pub fn page_starting_with(words: [u32]) -> List<u8> {
   var page = List.filled(4096, u8(0))
   for i, word in words { page.store_le32(4 * i, word) }
   page
 }
 
-pub fn blank_page() -> List<u8> { page_of([]) }
+pub fn heap_of(page_count: Size, page_at: fn(Size) -> List<u8>) -> List<u8> {
+  var heap = List<u8>()
+  for k in 0..page_count { heap.extend(page_at(k)) }
+  heap
+}
 
-pub fn noise_page(seed: Int) -> List<u8> {
+// The pages and heaps of the owner's cases. A page that isn't blank depends on its number, so a
+// read that lands on the wrong one shows.
+
+pub fn blank_page() -> List<u8> { page_starting_with([]) }
+
+// Compresses to 2,061 bytes.
+pub fn pointer_page(k: Size) -> List<u8> {
+  page_starting_with(List.filled_by(1024, i => u32(0x2000_0000 + 4 * (1024 * k + i + 1))))
+}
+
+// No two nearby words of noise share their upper bits. When those wrap, the low bits count the
+// laps, so that no two pages of it are the same.
+pub fn noise_word(i: Size) -> u32 { u32.wrap(1024 * (i + 1) + (i >> 22)) }
+
+// Doesn't shrink.
+pub fn noise_page(k: Size) -> List<u8> {
+  page_starting_with(List.filled_by(1024, i => noise_word(1024 * k + i)))
+}
+
+// Packs to 4,093 bytes with its marker, and each two repeats of its last word take one more.
+pub fn barely_packable_page(repeats: Size) -> List<u8> {
+  page_starting_with(List.filled_by(959 + repeats, i => noise_word(min(i, 958))))
+}
+
+pub fn blank_heap(page_count: Size) -> List<u8> { heap_of(page_count, _ => blank_page()) }
+
+pub fn pointer_heap(page_count: Size) -> List<u8> { heap_of(page_count, pointer_page) }
+
+// Noise pages `first` to `last`.
+pub fn noise_heap(first: Size, last: Size) -> List<u8> {
+  heap_of(last - first + 1, i => noise_page(first + i))
+}
+
+// Has a blank page, a pointer page and a noise page in turn.
+pub fn striped_heap(page_count: Size) -> List<u8> {
+  heap_of(page_count, k => match k % 3 {
+    0 => blank_page()
+    1 => pointer_page(k)
+    else => noise_page(k)
+  })
+}
+
+// Pages that are drawn at random, and are the same each time for the same seed.
+
+// How many seeds in a row give each kind of page.
+pub data Shares { blank: Size = 0, random: Size = 0, pointer: Size = 0, mixed: Size = 0 }
+
+pub fn any_page(seed: Size, shares: Shares) -> List<u8> {
+  turn = seed % (shares.blank + shares.random + shares.pointer + shares.mixed)
+  if turn < shares.blank { return blank_page() }
+  if turn < shares.blank + shares.random { return random_page(seed) }
+  if turn < shares.blank + shares.random + shares.pointer { return pointer_page(seed) }
+  mixed_page(seed)
+}
+
+pub fn random_page(seed: Int) -> List<u8> {
   var rng = random.new(seed)
   rng.bytes(4096)
 }
@@ -32,7 +91,7 @@ pub fn mixed_page(seed: Int) -> List<u8> {
     })
   }
 
-  page_of(words)
+  page_starting_with(words)
 }
 
 // Returns a whole packed page that no packer writes. It can name entries that were never filled,

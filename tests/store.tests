@@ -1,12 +1,9 @@
 // The store as a caller sees it, in the cases that its owner gave.
 
 import pagepress { Refused, Store, compress }
-import ./numbered { blank_heap, heap_of, mixed_heap, noise_page, pointer_heap, pointer_page }
-import ./pages { blank_page, page_of }
-
-// Noise pages `first` to `last`, none of which shrinks.
-fn noise(first: Size, last: Size) -> List<u8> {
-  heap_of(last - first + 1, i => noise_page(first + i))
+import ./pages {
+  barely_packable_page, blank_heap, blank_page, heap_of, noise_heap, noise_page, pointer_heap,
+  pointer_page, striped_heap,
 }
 
 fn small_store() -> Store { Store(64 << 10) }
@@ -14,7 +11,7 @@ fn small_store() -> Store { Store(64 << 10) }
 // Has noise k under each k from 0 to 13, which leaves no room free.
 fn full_store() -> Store {
   var store = small_store()
-  for k in 0..=13 { store.suspend(u32(k), noise(k, k)) }
+  for k in 0..=13 { store.suspend(u32(k), noise_page(k)) }
   store
 }
 
@@ -43,13 +40,13 @@ fn expect_no_page(store: Store, number: u32, page_number: Int) {
 }
 
 test "the cases' pages have the sizes that they assume" {
-  expect compress(pointer_page(0)).size == 2061 and compress(noise(15, 15)).size == 4097
+  expect compress(pointer_page(0)).size == 2061 and compress(noise_page(15)).size == 4097
 }
 
 test "an application is suspended, read and resumed" {
   var store = small_store(), page = buffer_of(4096)
   empty_room = store.free_room()
-  heap = blank_page() + pointer_page(0) + noise(0, 0)
+  heap = blank_page() + pointer_page(0) + noise_page(0)
   quoted = Store.cost_of(heap)
   store.suspend(7, heap)
   expect store.page_count(7) == 3 and store.cost(7) == quoted and 6159 <= quoted <= 7379
@@ -67,39 +64,39 @@ test "an application is suspended, read and resumed" {
 
 test "the room of the heap that's replaced counts as free" {
   var store = small_store()
-  store.suspend(1, noise(0, 7))
-  expected = Store.cost_of(noise(8, 15)) - store.free_room()
-  expect store.suspend(2, noise(8, 15)) fails :no_room(lacking) and lacking == expected
+  store.suspend(1, noise_heap(0, 7))
+  expected = Store.cost_of(noise_heap(8, 15)) - store.free_room()
+  expect store.suspend(2, noise_heap(8, 15)) fails :no_room(lacking) and lacking == expected
 
-  store.suspend(1, noise(8, 15))
-  store.suspend(1, noise(0, 13))
-  expect_back(edit store, 1, noise(0, 13))
+  store.suspend(1, noise_heap(8, 15))
+  store.suspend(1, noise_heap(0, 13))
+  expect_back(edit store, 1, noise_heap(0, 13))
 }
 
 test "a replacement that doesn't fit leaves the old heap" {
   var store = small_store()
-  store.suspend(1, noise(0, 7))
+  store.suspend(1, noise_heap(0, 7))
   store.suspend(2, blank_page())
   room = store.free_room()
-  expected = Store.cost_of(noise(0, 15)) - room - store.cost(1)
-  expect store.suspend(1, noise(0, 15)) fails :no_room(lacking) and lacking == expected
+  expected = Store.cost_of(noise_heap(0, 15)) - room - store.cost(1)
+  expect store.suspend(1, noise_heap(0, 15)) fails :no_room(lacking) and lacking == expected
   expect store.numbers() == [1, 2] and store.free_room() == room
-  expect_back(edit store, 1, noise(0, 7))
+  expect_back(edit store, 1, noise_heap(0, 7))
 }
 
 test "scattered room is as good as any" {
   var store = small_store(), count = u32(0)
   empty_room = store.free_room()
   loop {
-    store.suspend(count, noise(0, 0)) catch :no_room(_) { break }
+    store.suspend(count, noise_page(0)) catch :no_room(_) { break }
     count += 1
   }
 
-  expect count == empty_room / Store.cost_of(noise(0, 0)) and count >= 12
+  expect count == empty_room / Store.cost_of(noise_page(0)) and count >= 12
   for number in 0..count by 2 { store.discard(number) }
-  store.suspend(100, noise(1, 4))
-  expect_back(edit store, 100, noise(1, 4))
-  for number in 1..count by 2 { expect_back(edit store, number, noise(0, 0)) }
+  store.suspend(100, noise_heap(1, 4))
+  expect_back(edit store, 100, noise_heap(1, 4))
+  for number in 1..count by 2 { expect_back(edit store, number, noise_page(0)) }
   expect store.free_room() == empty_room
 }
 
@@ -122,7 +119,7 @@ test "a refusal gives the first reason that applies, and changes nothing" {
     expect Store.cost_of(buffer[..size]) fails :wrong_size
   }
 
-  expect store.suspend(3, noise(0, 20) + [0]) fails :wrong_size
+  expect store.suspend(3, noise_heap(0, 20) + [0]) fails :wrong_size
   expect store.resume(3, edit buffer[..4096]) fails :wrong_size
   expect store.resume(3, edit buffer) fails :wrong_size
   expect store.read_page(3, 0, edit buffer[..4095]) fails :wrong_size
@@ -151,7 +148,7 @@ test "10,000 blank pages fit in 64 KiB" {
 test "every page of a heap can be read, and none beyond it" {
   var store = Store(64 << 20)
   page_counts = [1, 2, 255, 256, 257, 1000, 3000]
-  heap = mixed_heap(3000)
+  heap = striped_heap(3000)
   for count in page_counts { store.suspend(u32(count), heap[..count * 4096]) }
 
   for count in page_counts {
@@ -171,7 +168,7 @@ test "every page of a scattered heap can be read" {
 
   expect count == 129_055
   for number in 0..count by 2 { store.discard(number) }
-  heap = mixed_heap(3000)
+  heap = striped_heap(3000)
   store.suspend(200_000, heap)
   for k in reverse 0..3000 { expect_page(store, 200_000, k, heap.chunk(k, 4096)) }
 
@@ -185,7 +182,7 @@ test "a page is read from the heap that was suspended last" {
   store.suspend(1, pointer_heap(3000))
   expect_page(store, 1, 2999, pointer_page(2999))
 
-  store.suspend(1, mixed_heap(1000))
+  store.suspend(1, striped_heap(1000))
   expect_page(store, 1, 998, noise_page(998))
   expect_page(store, 1, 999, blank_page())
   expect_no_page(store, 1, 2999)
@@ -194,7 +191,7 @@ test "a page is read from the heap that was suspended last" {
 test "heaps of 256 pages have the costs that the owner gave" {
   expect Store.cost_of(blank_heap(256)) == 1024
   expect Store.cost_of(pointer_heap(256)) == 528_384
-  expect Store.cost_of(mixed_heap(256)) == 524_288
+  expect Store.cost_of(striped_heap(256)) == 524_288
 }
 
 // test/store.sh makes the store of 1 GiB.
@@ -215,62 +212,62 @@ test "making room discards nothing if the heap fits anyway" {
 
 test "making room discards the oldest, where suspending is refused" {
   var store = full_store(), page = buffer_of(4096)
-  expect store.suspend(20, noise(20, 20)) fails :no_room(4608)
-  expect store.suspend_making_room(20, noise(20, 20)) == 1
+  expect store.suspend(20, noise_page(20)) fails :no_room(4608)
+  expect store.suspend_making_room(20, noise_page(20)) == 1
   expect store.numbers() == numbers_from(1, 13) + [20] and store.free_room() == 0
   expect store.resume(0, edit page) fails :not_there
 }
 
 test "making room leaves the rest to come back, and loses no room" {
   var store = full_store()
-  expect Store.cost_of(noise(20, 23)) == 16_896
-  expect store.suspend_making_room(20, noise(20, 23)) == 4
+  expect Store.cost_of(noise_heap(20, 23)) == 16_896
+  expect store.suspend_making_room(20, noise_heap(20, 23)) == 4
   expect store.numbers() == numbers_from(4, 13) + [20] and store.free_room() == 1536
-  for k in 4..=13 { expect_back(edit store, u32(k), noise(k, k)) }
-  expect_back(edit store, 20, noise(20, 23))
+  for k in 4..=13 { expect_back(edit store, u32(k), noise_page(k)) }
+  expect_back(edit store, 20, noise_heap(20, 23))
   expect store.free_room() == 64_512
 }
 
 test "making room goes by when each was last suspended, and not when it was read" {
   var store = full_store(), page = buffer_of(4096)
   store.read_page(0, 0, edit page)
-  store.suspend(1, noise(1, 1))
-  expect store.suspend_making_room(20, noise(20, 21)) == 2 and store.free_room() == 512
+  store.suspend(1, noise_page(1))
+  expect store.suspend_making_room(20, noise_heap(20, 21)) == 2 and store.free_room() == 512
   expect store.suspend_making_room(21, blank_page()) == 0
   expect store.numbers() == numbers_from(3, 13) + [1, 20, 21] and store.free_room() == 0
 }
 
 test "making room doesn't count the heap that it replaces" {
   var store = full_store()
-  expect Store.cost_of(noise(20, 22)) == 12_800
-  expect store.suspend_making_room(0, noise(20, 22)) == 2
+  expect Store.cost_of(noise_heap(20, 22)) == 12_800
+  expect store.suspend_making_room(0, noise_heap(20, 22)) == 2
   expect store.numbers() == numbers_from(3, 13) + [0] and store.free_room() == 1024
-  expect_back(edit store, 0, noise(20, 22))
+  expect_back(edit store, 0, noise_heap(20, 22))
 }
 
 test "making room has the replaced heap's room from the start, however new that is" {
   var store = full_store()
-  expect store.suspend_making_room(13, noise(20, 20)) == 0
-  expect store.suspend_making_room(13, noise(20, 21)) == 1
+  expect store.suspend_making_room(13, noise_page(20)) == 0
+  expect store.suspend_making_room(13, noise_heap(20, 21)) == 1
   expect store.numbers() == numbers_from(1, 13) and store.free_room() == 512
-  expect_back(edit store, 13, noise(20, 21))
+  expect_back(edit store, 13, noise_heap(20, 21))
 }
 
 test "making room discards in order, whatever the sizes" {
   var store = small_store()
   store.suspend(1, blank_page())
   store.suspend(2, blank_page())
-  store.suspend(3, noise(0, 7))
-  store.suspend(4, noise(8, 13))
+  store.suspend(3, noise_heap(0, 7))
+  store.suspend(4, noise_heap(8, 13))
   expect store.free_room() == 5120
-  expect store.suspend_making_room(5, noise(20, 21)) == 3
+  expect store.suspend_making_room(5, noise_heap(20, 21)) == 3
   expect store.numbers() == [4, 5] and store.free_room() == 30_720
 }
 
 test "making room can discard every application" {
   var store = full_store()
-  expect Store.cost_of(noise(20, 34)) == 61_952
-  expect store.suspend_making_room(20, noise(20, 34)) == 14
+  expect Store.cost_of(noise_heap(20, 34)) == 61_952
+  expect store.suspend_making_room(20, noise_heap(20, 34)) == 14
   expect store.numbers() == [20] and store.free_room() == 2560
 }
 
@@ -284,18 +281,18 @@ test "making room discards nothing when it's refused" {
   number = each(u32(0), 13, 20)
 
   // This is more than the empty store's 64,512, so no discarding would help.
-  expect Store.cost_of(noise(20, 35)) == 66_048
-  expect store.suspend_making_room(number, noise(20, 35)) fails :no_room(1536)
-  expect store.suspend_making_room(number, noise(20, 35) + [0]) fails :wrong_size
+  expect Store.cost_of(noise_heap(20, 35)) == 66_048
+  expect store.suspend_making_room(number, noise_heap(20, 35)) fails :no_room(1536)
+  expect store.suspend_making_room(number, noise_heap(20, 35) + [0]) fails :wrong_size
   expect store.numbers() == numbers_from(0, 13) and store.free_room() == 0
-  for k in 0..=13 { expect_back(edit store, u32(k), noise(k, k)) }
+  for k in 0..=13 { expect_back(edit store, u32(k), noise_page(k)) }
 }
 
 test "making room can use a store's last block, and no more" {
   var exact = Store(18 * 260), smaller = Store(18 * 260 - 1)
   exact.suspend(1, blank_page())
-  expect exact.suspend_making_room(2, noise(0, 0)) == 1 and exact.free_room() == 0
-  expect smaller.suspend_making_room(2, noise(0, 0)) fails :no_room(256)
+  expect exact.suspend_making_room(2, noise_page(0)) == 1 and exact.free_room() == 0
+  expect smaller.suspend_making_room(2, noise_page(0)) fails :no_room(256)
 
   var roomless = Store(0)
   expect roomless.suspend_making_room(1, blank_page()) fails :no_room(512)
@@ -314,9 +311,8 @@ test "a store of two blocks holds 85 blank pages, and refuses one more" {
 }
 
 test "the largest packed page is told from a stored one" {
-  words = List.filled_by(959, i => u32(1024 * (i + 1)))
-  packed = page_of(words + List.filled(4, words[958]))
-  stored = page_of(words + List.filled(5, words[958]))
+  packed = barely_packable_page(4)
+  stored = barely_packable_page(5)
   expect compress(packed).size == 4095 and compress(stored).size == 4097
 
   var store = small_store()

@@ -3,7 +3,7 @@
 
 import pagepress { Refused, Store, compress }
 import sim
-import ./pages { blank_page, mixed_page, noise_page }
+import ./pages { Shares, any_page, blank_page, heap_of }
 
 fn compressed_size(heap: [u8]) -> Int { heap.chunks(4096).map(page => compress(page).size).sum() }
 
@@ -66,18 +66,8 @@ fn Model.read_page(self, number: u32, page_number: Int, edit buffer: [u8]) {
   buffer.copy_from(heap.chunk(page_number, 4096))
 }
 
-fn random_heap(page_count: Int) -> List<u8> {
-  var heap = List<u8>()
-  for _ in 0..page_count {
-    seed = Sim.below(1000)
-    heap.append(match seed % 4 {
-      0 => blank_page()
-      1 => noise_page(seed)
-      else => mixed_page(seed)
-    })
-  }
-
-  heap
+fn any_heap(page_count: Size) -> List<u8> {
+  heap_of(page_count, _ => any_page(Sim.below(1000), Shares { blank: 1, random: 1, mixed: 2 }))
 }
 
 fn refusal_of(call: fn() fails Refused) -> Refused? {
@@ -93,7 +83,7 @@ fn take_step(edit store: Store, edit model: Model) {
   extra = if Sim.below(8) == 7 { [1, 4095, 4096][Sim.below(3)] } else { 0 }
   match Sim.below(10) {
     0..=3 => {
-      heap = random_heap(Sim.below(5)) + List.filled(extra, u8(1))
+      heap = any_heap(Sim.below(5)) + List.filled(extra, u8(1))
       expect refusal_of(() => store.suspend(number, heap))
         == refusal_of(() => model.suspend(number, heap))
     }
@@ -112,7 +102,7 @@ fn take_step(edit store: Store, edit model: Model) {
       expect found == expected
     }
     7 | 8 => {
-      heap = random_heap(Sim.below(9)) + List.filled(extra, u8(1))
+      heap = any_heap(Sim.below(9)) + List.filled(extra, u8(1))
       var found: Int? = none, expected: Int? = none
       expect refusal_of(() => { found = store.suspend_making_room(number, heap) })
         == refusal_of(() => { expected = model.suspend_making_room(number, heap) })
@@ -150,7 +140,7 @@ test "a store agrees with a plain list of heaps" (size: u16) {
 test "a long heap takes just its cost, and any of its pages can be read" (length: u16, gaps: u8) {
   var heap = List<u8>()
   for _ in 0..=length % 600 {
-    heap.append(if Sim.below(16) == 15 { random_heap(1) } else { blank_page() })
+    heap.append(if Sim.below(16) == 15 { any_heap(1) } else { blank_page() })
   }
 
   // It has to fill the gaps that are left between some small applications.
@@ -171,14 +161,14 @@ test "a long heap takes just its cost, and any of its pages can be read" (length
 }
 
 test "a heap costs what the formula gives, which is within the limits" (page_count: u8) {
-  heap = random_heap(1 + page_count % 8)
+  heap = any_heap(1 + page_count % 8)
   cost = Store.cost_of(heap)
   size = compressed_size(heap)
   expect cost == plain_cost(heap) and size <= cost <= size * 103 / 100 + heap.size / 1024 + 1024
 }
 
 test "a heap is accepted in just its cost, and refused in a block less" (page_count: u8) {
-  heap = random_heap(1 + page_count % 4)
+  heap = any_heap(1 + page_count % 4)
   size = plain_cost(heap) / 256 * 260
   var exact = Store(size), smaller = Store(size - 1)
   exact.suspend(1, heap)
