@@ -1,7 +1,6 @@
 #!/bin/sh
 # Adds the package to a new project and builds programs there, as a user would.
-set -e
-package=$PWD
+. test/helpers.sh
 folder=$(mktemp -d)
 trap 'rm -rf "$folder"' EXIT
 
@@ -16,12 +15,6 @@ release() { nice stet release --no-tests > release.log 2>&1 || { cat release.log
 stet new "$folder/example" tool empty
 cd "$folder/example"
 stet add "$package" local/pagepress
-
-# Prints one of README.md's fenced blocks, given its language and its place among those.
-readme_block() {
-  awk -v fence="\`\`\`$1" -v wanted="$2" \
-    '/^```/ { inside = $0 == fence && ++count == wanted; next } inside' "$package/README.md"
-}
 
 # Releases one of README.md's examples. A release proves the claims of the functions that ask about
 # the processor, and if it can't, it still passes, but leaves out the code for AVX-512.

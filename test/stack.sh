@@ -1,7 +1,7 @@
 #!/bin/sh
 # Checks README.md's two limits on the stack, in each kind of build. The compiler adds up the frames
 # of a C library's deepest call, and puts that in the header.
-set -e
+. test/helpers.sh
 page_limit=5120
 store_limit=16384
 
@@ -16,34 +16,11 @@ check() {
   done
 }
 
-# Takes a caller's name, parameters and body. Each caller is a library of its own, since what the
-# compiler inlines, and so the count, depends on what else is called.
-check_store_caller() {
-  cat > "tmp/stack_$1.stet" <<END
-import pagepress { Refused, Store }
+check tests/stack/page_calls.stet $page_limit
 
-export fn call($2) fails Refused {
-  $3
-}
-END
-  check "tmp/stack_$1.stet" $store_limit
-}
-
-mkdir -p tmp
-check tests/stack.stet $page_limit
-
-check_store_caller suspend 'edit store: Store, number: u32, heap: [u8]' \
-  'store.suspend(number, heap)'
-check_store_caller make_room 'edit store: Store, number: u32, heap: [u8]' \
-  '_ = store.suspend_making_room(number, heap)'
-check_store_caller resume 'edit store: Store, number: u32, edit heap: [u8]' \
-  'store.resume(number, edit heap)'
-check_store_caller read 'store: Store, number: u32, page_number: Int, edit page: [u8]' \
-  'store.read_page(number, page_number, edit page)'
-check_store_caller discard 'edit store: Store, number: u32' \
-  'store.discard(number)'
-check_store_caller make_and_suspend 'size: Int, number: u32, heap: [u8]' \
-  'var store = Store(size); store.suspend(number, heap)'
+# Each caller of the store is a library of its own, since what the compiler inlines, and so the
+# count, depends on what else is called.
+for caller in tests/stack/store_*.stet; do check "$caller" $store_limit; done
 
 # Users size their stacks by the figures that they're given, so those have to be the ones checked.
 for limit in $page_limit $store_limit; do

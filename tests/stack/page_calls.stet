@@ -1,5 +1,4 @@
-// The two calls that use no heap, as a C library, since its header says how much stack they need.
-// test/stack.sh reads it.
+// test/stack.sh counts the stack of the two calls for a page that use no heap.
 
 must terminate
 must be proved
