@@ -4,12 +4,10 @@
 import pagepress { max_compressed_size, page_size }
 import random
 import ../demo/heaps { App }
+import ./timing { check_time }
 
 const mebibyte = 1 << 20
 const total_size = 512 * mebibyte
-
-// The specification asks for "a few hundred megabytes in seconds".
-const time_limit = 10s
 
 data Totals {
   size: Int = 0,
@@ -57,10 +55,8 @@ fn measure(name: Str, make_batch: fn(Int) -> List<u8>) -> F64 {
   Totals { size, compressed_size, compress_time, restore_time } = totals
   percent = 100.0 * F64(compressed_size) / F64(size)
   speeds = "compress {speed(size, compress_time)}, restore {speed(size, restore_time)}"
-  time = compress_time + restore_time
-  seconds = time.float_seconds().to_fixed(2)
-  Console.print("{name}: {size / mebibyte} MiB to {percent.to_fixed(2)}%, {speeds}, {seconds} s")
-  if time > time_limit { panic("that took more than {time_limit}") }
+  job = "{name}, {size / mebibyte} MiB to {percent.to_fixed(2)}%, {speeds}"
+  check_time(job, compress_time + restore_time)
   percent
 }
 

@@ -2,12 +2,13 @@
 
 import pagepress { Store, page_size }
 import random
+import ../tests/filling { fill_with }
 import ../tests/pages {
   Shares, any_page, blank_heap, blank_page, heap_of, pointer_heap, random_page,
 }
+import ./timing { check_time, time_limit }
 
 const page_count = 65_536
-const time_limit = 10s
 
 // Reads the pages of application 1, where the nth read is of page `page_at(n)`.
 fn time_reads(job: Str, store: Store, heap: [u8], page_at: fn(Size) -> Int) {
@@ -18,13 +19,10 @@ fn time_reads(job: Str, store: Store, heap: [u8], page_at: fn(Size) -> Int) {
     page.fill(0xff)
     store.read_page(1, page_number, edit page)
     if page != heap.chunk(page_number, page_size) { panic("a page was read wrongly") }
-    if Clock.monotonic() - began > time_limit {
-      Console.print("{job}: only {n + 1} pages in {time_limit}")
-      panic("reading took too long")
-    }
+    if Clock.monotonic() - began > time_limit { break }  // The check below will fail.
   }
 
-  Console.print("{job}: {(Clock.monotonic() - began).float_seconds().to_fixed(2)} s")
+  check_time(job, Clock.monotonic() - began)
 }
 
 fn read_pointer_heap() {
@@ -59,9 +57,7 @@ fn shuffled(count: Size, edit rng: random.Rng) -> List<Int> {
 // Fills the store with the smallest applications, and discards them in a random order. That leaves
 // its free blocks in pairs that are far apart, so following a chain keeps missing the cache.
 fn scatter(edit store: Store, edit rng: random.Rng) {
-  page = blank_page()
-  count = store.free_room() / Store.cost_of(page)
-  for number in 0..count { store.suspend(u32(number), page) }
+  count = fill_with(edit store, blank_page())
   for number in shuffled(count, edit rng) { store.discard(u32(number)) }
 }
 
