@@ -96,7 +96,7 @@ pub fn read(pool: Pool, head: u32, first: Size, edit output: [u8], heap: ProofOn
 
 // The table of bookmarks.
 
-fn table_size(page_count: Size) -> Size { page_count * table_bytes_per_page }
+inline fn table_size(page_count: Size) -> Size { page_count * table_bytes_per_page }
 
 // The table comes before the pages, but each bookmark is only known once its group is written.
 fn write_blank_table(edit pool: Pool, edit end: Cursor, page_count: Size) {
@@ -148,7 +148,7 @@ fn start_of_group(pool: Pool, head: u32, group: Size, heap: ProofOnly<List<u8>>)
 // The pages.
 
 // How many bytes follow the size of a page that compresses to `size`.
-fn body_size(size: Size) -> Size {
+inline fn body_size(size: Size) -> Size {
   proved require size >= marker_size
 
   size - marker_size
