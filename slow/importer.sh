@@ -14,6 +14,7 @@ release() { nice stet release --no-tests > release.log 2>&1 || { cat release.log
 
 stet new "$folder/example" tool empty
 cd "$folder/example"
+mkdir -p tmp
 stet add "$package" local/pagepress
 
 # Releases one of README.md's examples. A release proves the claims of the functions that ask about
@@ -32,12 +33,10 @@ release_example() {
   fi
 }
 
-release_example 1
-out/main | grep 'restored: true'
-
-release_example 2
-out/main > printed.txt
-readme_block text 1 | diff - printed.txt
+for example in 1 2; do
+  release_example $example
+  expect_readme_output $example out/main
+done
 
 use_program strict.stet
 release

@@ -20,3 +20,11 @@ readme_block() {
   awk -v fence="\`\`\`$1" -v wanted="$2" \
     '/^```/ { inside = $0 == fence && ++count == wanted; next } inside' "$package/README.md"
 }
+
+# Takes an example's place in README.md, and a command that has to print what's shown for it.
+expect_readme_output() {
+  shown=$(readme_block text "$1")
+  shift
+  "$@" > tmp/printed.txt
+  echo "$shown" | diff - tmp/printed.txt
+}

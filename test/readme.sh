@@ -1,8 +1,12 @@
 #!/bin/sh
-# Checks that README.md's store example prints what's shown.
+# Checks that each of README.md's examples prints what's shown after it.
 . test/helpers.sh
 
-readme_block stet 2 | sed 's|^import local/pagepress|import pagepress|' > tmp/readme.stet
-stet build tmp/readme.stet --dev -o tmp/readme
-tmp/readme > tmp/readme.txt
-readme_block text 1 | diff - tmp/readme.txt
+# Inside this project, the package is imported by its own name.
+for example in 1 2; do
+  readme_block stet $example | sed 's|^import local/pagepress|import pagepress|' > tmp/readme.stet
+  stet build tmp/readme.stet --dev -o tmp/readme
+  expect_readme_output $example tmp/readme
+done
+
+expect_readme_output 3 sh -c "$(readme_block sh 1)"
