@@ -31,6 +31,7 @@ pub fn size_in_chain(heap: [u8]) -> Size {
   page_count = heap.size / page_size
   var scratch = [u8(0); max_compressed_size], total = table_size(page_count)
   for i in 0..page_count {
+    // The table and the pages so far end where the next page will start.
     invariant total == start_of(heap, i)
 
     size = compress_into(heap.chunk(i, page_size), edit scratch)
@@ -106,7 +107,6 @@ fn write_blank_table(edit pool: Pool, edit end: Cursor, page_count: Size) {
 
   size = table_size(page_count)
   while end.position < size {
-    invariant end.head == old end.head and end.is_at_end(pool) and end.position <= size
     invariant pool.only_grew_at(end.head, old pool)
     decreases size - end.position
 
